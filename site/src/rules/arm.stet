@@ -1,0 +1,86 @@
+// The arm: a chain of joints that hangs from a carriage. Link i runs from joint i to joint i + 1.
+import ./cords { Bends, Tension, ticks_per_radian }
+import ./joint { Build, Joint, step_seconds }
+import ./plane { Capsule, Point, limited, point, rotated }
+import ./rig { Pulls, Rig, cord_count }
+import ./route { JointIndex, joint_count }
+
+pub const link_length = 18.0
+
+// The last links are the hand's fingers.
+pub const first_finger = 17
+
+// The carriage is steered with a limited force, so it can't ram the arm through anything.
+const carriage_mass = 6.0
+const carriage_force = 16_000.0
+const carriage_speed = 380.0
+const air_drag = 0.09
+
+pub type Arm {
+  pub readonly joints: [Joint; joint_count] = [Joint {}; joint_count],
+  pub readonly tensions: [Tension; cord_count] = [0; cord_count],
+  // Where each joint is, and then the fingertip. The first is the carriage.
+  pub readonly points: [Point; joint_count + 1],
+  velocity: Point = point(0, 0),
+  gives: [F64; joint_count] = [0.0; joint_count],
+}
+
+pub fn Arm.new(carriage: Point) -> Arm {
+  var arm = Arm { points: [carriage; joint_count + 1] }
+  arm.place_links()
+  arm
+}
+
+pub fn link_radius(link: JointIndex) -> F64 { 11.5 - 0.2 * F64(link) }
+
+pub fn Arm.carriage(self) -> Point { @points[0] }
+pub fn Arm.fingertip(self) -> Point { @points[joint_count] }
+
+pub fn Arm.link(self, link: JointIndex) -> Capsule {
+  Capsule { from: @points[link], to: @points[link + 1], radius: link_radius(link) }
+}
+
+pub fn Arm.bends(self) -> Bends {
+  var bends: Bends = [0; joint_count]
+  for i, joint in @joints {
+    bends[i] = i32((joint.angle * F64(ticks_per_radian)).to_int_clamped(-1_000_000, 1_000_000))
+  }
+
+  bends
+}
+
+// Speeds the arm up by one step's worth of its cords, its springs and the air.
+pub fn Arm.drive(edit self, rig: Rig, pulls: Pulls) {
+  @tensions = rig.tensions(pulls, @bends())
+  for i in 0..joint_count {
+    build = Build.of(i, rig.springs[i])
+    @gives[i] = build.give
+    @joints[i].swing(build, F64(rig.twist(@tensions, i)) + @wind_twist(i))
+  }
+}
+
+// The air holds back the links below a joint as the carriage moves, which makes the arm trail.
+fn Arm.wind_twist(self, joint: JointIndex) -> F64 {
+  reach = (@fingertip() - @points[joint]) * F64(joint_count - joint)
+  reach.cross(@velocity * -air_drag)
+}
+
+pub fn Arm.steer(edit self, target: Point) {
+  wanted = limited((target - @carriage()) * 6.0, carriage_speed)
+  force = limited((wanted - @velocity) * (carriage_mass * 30.0), carriage_force)
+  @velocity += force * (step_seconds / carriage_mass)
+}
+
+pub fn Arm.move(edit self) {
+  @points[0] += @velocity * step_seconds
+  for edit joint in @joints { joint.angle += joint.spin * step_seconds }
+  @place_links()
+}
+
+fn Arm.place_links(edit self) {
+  var heading = 0.0
+  for i in 0..joint_count {
+    heading += @joints[i].angle
+    @points[i + 1] = @points[i] + rotated(point(0, link_length), heading)
+  }
+}

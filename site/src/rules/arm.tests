@@ -1,0 +1,80 @@
+import ./rig { Spring }
+import ./route { Guide, Route }
+
+fn rig_with(red: Route) -> Rig {
+  Rig { routes: [red, rig.standard.routes[1], rig.standard.routes[2]] }
+}
+
+// The arm after hanging in empty space for long enough to stop wobbling.
+fn settled(setup: Rig, pulls: Pulls) -> Arm {
+  var arm = Arm(point(0, 0))
+  for _ in 0..1500 {
+    arm.drive(setup, pulls)
+    arm.move()
+  }
+
+  arm
+}
+
+fn total_bend(arm: Arm) -> F64 { arm.joints.sum(joint => joint.angle) }
+
+test "an arm that isn't pulled hangs straight down" {
+  expect settled(rig.standard, [0, 0, 0]).fingertip() == point(0, 360)
+}
+
+test "a cord on the right curls the arm to the right" {
+  expect settled(rig.standard, [150, 0, 0]).fingertip().x > 150.0
+}
+
+test "a cord bends each joint the way its guide says, and no other joint at all" (red: Route) {
+  arm = settled(rig_with(red), [400, 0, 0])
+  for i, joint in arm.joints {
+    match if i <= red.anchor { red.guides[i] } else { Guide.middle } {
+      :left => expect joint.angle > 0.05
+      :middle => expect joint.angle == 0.0
+      :right => expect joint.angle < -0.05
+    }
+  }
+}
+
+// Springs that share one tension each bend by that tension over their stiffness, and the cord's
+// stretch is one more spring in the same row.
+test "the joints share a pull as springs in a row do" (springs: [Spring; joint_count]) {
+  var slackness = List<F64>()
+  for i, spring in springs {
+    stiffness = (480_000.0 - 330_000.0 * F64(i) / 19.0) * spring.firmness
+    slackness.push(if spring == :pinned { 0.0 } else { 1.0 / stiffness })
+  }
+
+  tension = min(20.0 * 0.033 / (slackness.sum() + 1.0 / 600_000.0), 135_000.0)
+  pulled = settled(Rig { ..rig_with(Route.along(:left, 0, 19)), springs }, [50, 0, 0])
+  for i, joint in pulled.joints { expect joint.angle.is_near(tension * slackness[i], 0.002) }
+}
+
+test "pinned joints pass their share to the free ones" {
+  var setup = rig_with(Route.along(:left, 0, 19))
+  free = settled(setup, [300, 0, 0])
+  for i in 0..10 { setup.springs[i] = :pinned }
+  pinned = settled(setup, [300, 0, 0])
+
+  for i in 0..10 { expect pinned.joints[i].angle == 0.0 }
+  for i in 10..20 { expect pinned.joints[i].angle > 1.4 * free.joints[i].angle }
+  expect total_bend(pinned) > 0.95 * total_bend(free)
+}
+
+test "equal cords on opposite sides cancel" {
+  left = Route.along(:left, 0, 19)
+  expect total_bend(settled(Rig { routes: [left, left.mirrored(), left] }, [700, 700, 0])) == 0.0
+}
+
+test "the arm trails behind its carriage, and then catches up" {
+  var arm = Arm(point(0, 0))
+  for step in 0..1500 {
+    arm.steer(point(400, 0))
+    arm.drive(rig.standard, [0, 0, 0])
+    arm.move()
+    if step == 150 { expect arm.fingertip().x < arm.carriage().x - 40.0 }
+  }
+
+  expect (arm.fingertip() - point(400, 360)).length() < 1.0
+}

@@ -1,0 +1,45 @@
+// One springy joint. Each swings by itself, and the arm has no weight, so a joint that nothing
+// twists stays exactly straight.
+import ./rig { Spring }
+import ./route { JointIndex, joint_count }
+
+// The simulation always moves in steps of this many seconds, whatever the screen's rate.
+pub const step_seconds: F64 = 1.0 / 240.0
+
+// A joint meets a stop at this angle, which is in radians.
+pub const max_angle = 0.72
+const stop_stiffness = 12_000_000.0
+
+pub data Joint { angle: F64 = 0.0, spin: F64 = 0.0 }
+
+// How a joint is made. Its `give` is how much spin it gains from a unit of impulse.
+pub data Build { stiffness: F64, damping: F64, give: F64 }
+
+// The arm tapers, so its joints get softer and lighter toward the fingers.
+pub fn Build.of(index: JointIndex, spring: Spring) -> Build {
+  claim if spring == :pinned { result.give == 0.0 }
+
+  height = 1.0 - F64(index) / F64(joint_count - 1)
+  stiffness = 150_000.0 + 330_000.0 * height
+  inertia = 900.0 + 6000.0 * height * height
+  Build {
+    stiffness: stiffness * spring.firmness,
+    damping: 0.9 * (stiffness * inertia).sqrt(),
+    give: if spring == :pinned { 0.0 } else { 1.0 / inertia },
+  }
+}
+
+// Speeds the joint up by one step's worth of its spring and of a twist from outside.
+pub fn Joint.swing(edit self, build: Build, twist: F64) {
+  claim identical(@angle, old @angle)
+  claim if build.give == 0.0 { @spin == 0.0 }
+
+  if build.give == 0.0 {
+    @spin = 0.0
+    return
+  }
+
+  past_stop = @angle - @angle.clamp(-max_angle, max_angle)
+  resistance = build.stiffness * @angle + stop_stiffness * past_stop + build.damping * @spin
+  @spin += (twist - resistance) * build.give * step_seconds
+}
