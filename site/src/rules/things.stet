@@ -1,0 +1,96 @@
+// The loose things in the room. Only gravity and what touches them can move them.
+import ./friction { Friction, Touch }
+import ./joint { step_seconds }
+import ./plane { Capsule, Point, capsule, disc, point, rotated }
+
+pub const gravity = 1200.0
+
+// The air slows swinging and spinning by this share in each step. It holds nothing up.
+const air_drag = 0.004
+
+// A kind's `girth` says how far its mass is from its center, and so how hard it is to spin.
+pub table Kind | label: Str | mass: F64 | girth: F64 | friction: Friction {
+  teacup       | "Teacup"   | 1.0       | 26.0       | 0.8
+  lamp         | "Lamp"     | 3.0       | 42.0       | 0.7
+  soap         | "Soap"     | 0.8       | 20.0       | 0.05
+  hat          | "Hat"      | 0.6       | 28.0       | 0.9
+}
+
+pub fn Kind.weight(self) -> F64 { @mass * gravity }
+
+// The shape, around the center of mass.
+pub fn Kind.outline(self) -> List<Capsule> {
+  match self {
+    :teacup => [
+      disc(0, -2, 26), capsule(-24, -18, 24, -18, 10), capsule(-13, 23, 13, 23, 5),
+      disc(-36, -6, 11),
+    ]
+    :lamp => [
+      disc(0, 4, 32),
+      capsule(-18, 36, 18, 36, 6),
+      capsule(0, -30, 0, -60, 8),
+      capsule(-27, -66, 27, -66, 10),
+      capsule(-12, -90, 12, -90, 18),
+    ]
+    :soap => [capsule(-14, 0, 14, 0, 18)]
+    :hat => [disc(0, -10, 27), capsule(-40, 12, 40, 12, 6)]
+  }
+}
+
+pub type Thing {
+  pub readonly kind: Kind,
+  pub readonly center: Point,
+  pub readonly angle: F64 = 0.0,
+  pub readonly velocity: Point = point(0, 0),
+  pub readonly spin: F64 = 0.0,
+}
+
+pub fn Thing.new(kind: Kind, center: Point) -> Thing { Thing { kind, center } }
+
+pub fn Thing.shape(self) -> List<Capsule> {
+  @kind.outline().map(part => Capsule {
+    from: @center + rotated(part.from, @angle),
+    to: @center + rotated(part.to, @angle),
+    radius: part.radius,
+  })
+}
+
+pub fn total_lift(touches: [Touch]) -> F64 {
+  claim if touches.is_empty() { result == 0.0 }
+
+  var lift = 0.0
+  for touch in touches { lift += touch.lift() }
+  lift
+}
+
+// Moves the thing through one step. This is the only function that changes one.
+pub fn Thing.advance(edit self, touches: [Touch]) {
+  spec is_in_range = (old @velocity.y).abs() <= 1e6
+    and (old @center.y).abs() <= 1e6
+    and total_lift(touches).abs() <= 1e12
+
+  // It gains upward speed only if its touches carry more than its weight.
+  claim if is_in_range and total_lift(touches) <= @kind.weight() { @velocity.y >= old @velocity.y }
+
+  // So it can't start to rise unless they do.
+  claim if is_in_range and total_lift(touches) <= @kind.weight() and old @velocity.y >= 0.0 {
+    @center.y >= old @center.y
+  }
+
+  // Nothing hangs in the air.
+  claim if is_in_range and touches.is_empty() { @velocity.y > old @velocity.y + 4.9 }
+  claim @kind == old @kind
+
+  var sideways = 0.0, twist = 0.0
+  for touch in touches {
+    sideways += touch.force().x
+    twist += (touch.point - @center).cross(touch.force())
+  }
+
+  gain = step_seconds / @kind.mass
+  @velocity.x = (@velocity.x + sideways * gain) * (1.0 - air_drag)
+  @velocity.y += (@kind.weight() - total_lift(touches)) * gain
+  @spin = (@spin + twist * gain / (@kind.girth * @kind.girth)) * (1.0 - air_drag)
+  @center += @velocity * step_seconds
+  @angle += @spin * step_seconds
+}
