@@ -1,0 +1,127 @@
+// Finds the places where two solids touch, or are about to.
+import ./arm { Arm }
+import ./friction { Friction, Push, Touch }
+import ./plane { Capsule, Point }
+import ./room
+import ./route { JointIndex, joint_count }
+import ./things { Thing }
+
+// Solids that are this close might meet within a step.
+const margin = 3.0
+
+pub const carriage_radius = 22.0
+
+pub type Body = link(JointIndex) | thing(Int) | man | stand | bounds
+
+// `touch` is as `body` feels it. The key names the same contact from one step to the next.
+pub data Contact { key: Int, body: Body, other: Body, gap: F64, touch: Touch }
+
+data Solid { body: Body, shape: Capsule, friction: Friction, center: Point, reach: F64 }
+
+fn solid(body: Body, shape: Capsule, friction: Friction) -> Solid {
+  reach = (shape.to - shape.from).length() / 2.0 + shape.radius
+  Solid { body, shape, friction, center: shape.from.mix(shape.to, 0.5), reach }
+}
+
+// The links come first, so a contact that involves the arm always has a link as its `body`.
+fn solids_of(scratcher: Arm, loose: [Thing]) -> List<Solid> {
+  carriage = Capsule {
+    from: scratcher.carriage(),
+    to: scratcher.carriage(),
+    radius: carriage_radius,
+  }
+
+  var solids: List<Solid> = [solid(:link(0), carriage, 0.2)]
+  for link in 0..joint_count { solids.push(solid(:link(link), scratcher.link(link), 0.9)) }
+  for index, thing in loose {
+    for part in thing.shape() { solids.push(solid(:thing(index), part, thing.kind.friction)) }
+  }
+
+  for part in room.man { solids.push(solid(:man, part, 0.3)) }
+  for part in room.stands { solids.push(solid(:stand, part, 0.9)) }
+  for part in room.bounds { solids.push(solid(:bounds, part, 0.5)) }
+  solids
+}
+
+fn can_meet(body: Body, other: Body) -> Bool {
+  match (body, other) {
+    (:link(upper), :link(lower)) => lower - upper > 4
+    (:link(_), :stand) => false
+    (:link(_), _) => true
+    (:thing(_), _) => body != other
+    else => false
+  }
+}
+
+pub fn find(scratcher: Arm, loose: [Thing]) -> List<Contact> {
+  solids = solids_of(scratcher, loose)
+  var found = List<Contact>()
+  for i, first in solids {
+    for j in i + 1..solids.size {
+      second = solids[j]
+      range = first.reach + second.reach + margin
+      if (first.center - second.center).length_squared() > range * range { continue }
+      if can_meet(first.body, second.body) {
+        add_contacts(edit found, first, second, i * solids.size + j)
+      }
+    }
+  }
+
+  found
+}
+
+// Two lines that don't cross are nearest at an end of one of them, so there are four places to try.
+fn add_contacts(edit found: List<Contact>, first: Solid, second: Solid, pair: Int) {
+  (a, b) = (first.shape, second.shape)
+  add_if_near(edit found, first, second, pair * 4, a.to, b.nearest(a.to))
+  add_if_near(edit found, first, second, pair * 4 + 1, a.nearest(b.to), b.to)
+  if has_own_start(first) {
+    add_if_near(edit found, first, second, pair * 4 + 2, a.from, b.nearest(a.from))
+  }
+
+  if has_own_start(second) {
+    add_if_near(edit found, first, second, pair * 4 + 3, a.nearest(b.from), b.from)
+  }
+}
+
+// A link starts where the one above it ends, and a disc's two ends are the same.
+fn has_own_start(part: Solid) -> Bool {
+  part.body is not :link(_) and part.shape.from != part.shape.to
+}
+
+fn add_if_near(
+  edit found: List<Contact>,
+  first: Solid,
+  second: Solid,
+  key: Int,
+  near: Point,
+  far: Point,
+) {
+  gap = (near - far).length() - first.shape.radius - second.shape.radius
+  if gap > margin { return }
+  normal = (near - far).normalize() else return
+
+  // The arm's own sides are polished, so that it coils up instead of jamming.
+  friction = if second.body is :link(_) { 0.05 } else { min(first.friction, second.friction) }
+  touch = Touch {
+    point: near - normal * first.shape.radius,
+    normal,
+    push: Push(friction, 0.0, 0.0),
+  }
+
+  found.push(Contact { key, body: first.body, other: second.body, gap, touch })
+}
+
+pub fn Contact.is_pressed(self) -> Bool { @touch.push.pressure > 0.0 }
+
+// All that presses on one thing, as that thing feels it.
+pub fn touches_on(thing: Int, all: [Contact]) -> List<Touch> {
+  var touches = List<Touch>()
+  for contact in all {
+    if not contact.is_pressed() { continue }
+    if contact.body == :thing(thing) { touches.push(contact.touch) }
+    if contact.other == :thing(thing) { touches.push(contact.touch.reversed()) }
+  }
+
+  touches
+}

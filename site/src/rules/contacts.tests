@@ -1,0 +1,24 @@
+import ./plane { point }
+
+const far_above = point(500, -1000)
+
+test "an arm in the open touches nothing" { expect find(Arm(point(300, 100)), []).is_empty() }
+
+test "a fingertip just above the floor has one contact, which points up" {
+  // The arm is 360 long, and its last link's radius is 7.7.
+  [contact] = find(Arm(point(300, 311.3)), []) else panic("there should be one contact")
+  expect contact.body == :link(19) and contact.other == :bounds
+  expect contact.gap.is_near(1.0, 1e-6)
+  expect (contact.touch.normal - point(0, -1)).length() < 1e-6
+}
+
+test "soap on the floor rests on both its ends, with the soap's friction" {
+  found = find(Arm(far_above), [Thing(:soap, point(300, 662))])
+  expect found.map(contact => contact.touch.point.x.round()) == [314.0, 286.0]
+  expect found.all(contact => contact.touch.push.friction == 0.05)
+}
+
+test "a stand holds a thing, and the arm passes in front of it" {
+  expect find(Arm(far_above), [Thing(:teacup, room.home_of(:teacup))]).any(it => it.other == :stand)
+  expect find(Arm(point(820, 250)), []).is_empty()
+}
