@@ -5,16 +5,16 @@ import ./plane { Capsule, Point, limited, point, rotated }
 import ./rig { Pulls, Rig, cord_count }
 import ./route { JointIndex, joint_count }
 
-pub const link_length = 18.0
+pub const link_length = 19.0
 
 // The last links are the hand's fingers.
 pub const first_finger = 17
 
 // The carriage is steered with a limited force, so it can't ram the arm through anything.
-const carriage_mass = 6.0
-const carriage_force = 16_000.0
+const carriage_mass = 16.0
+const carriage_force = 60_000.0
 const carriage_speed = 380.0
-const air_drag = 0.09
+const air_drag = 0.04
 
 pub type Arm {
   pub readonly joints: [Joint; joint_count] = [Joint {}; joint_count],
@@ -31,7 +31,7 @@ pub fn Arm.new(carriage: Point) -> Arm {
   arm
 }
 
-pub fn link_radius(link: JointIndex) -> F64 { 11.5 - 0.2 * F64(link) }
+pub fn link_radius(link: JointIndex) -> F64 { 12.0 - 0.12 * F64(link) }
 
 pub fn Arm.carriage(self) -> Point { @points[0] }
 pub fn Arm.fingertip(self) -> Point { @points[joint_count] }
@@ -83,4 +83,39 @@ fn Arm.place_links(edit self) {
     heading += @joints[i].angle
     @points[i + 1] = @points[i] + rotated(point(0, link_length), heading)
   }
+}
+
+// How fast a point on a link is moving.
+pub fn Arm.velocity_at(self, link: JointIndex, at: Point) -> Point {
+  var x = @velocity.x, y = @velocity.y
+  for i in 0..=link {
+    x -= (at.y - @points[i].y) * @joints[i].spin
+    y += (at.x - @points[i].x) * @joints[i].spin
+  }
+
+  point(x, y)
+}
+
+// A shove on a link reaches the joints above it and the carriage. The joints below don't feel it,
+// which is why they go on curling.
+pub fn Arm.shove(edit self, link: JointIndex, at: Point, impulse: Point) {
+  claim every below in link + 1..joint_count { identical(@joints[below], old @joints[below]) }
+
+  @velocity += impulse / carriage_mass
+  for i in 0..=link {
+    leverage = (at.x - @points[i].x) * impulse.y - (at.y - @points[i].y) * impulse.x
+    @joints[i].spin += leverage * @gives[i]
+  }
+}
+
+// The speed that a point gains along `direction` from a unit of impulse there, by the turning of
+// the joints from `first` to `last`.
+pub fn Arm.give_at(self, first: Int, last: JointIndex, at: Point, direction: Point) -> F64 {
+  var give = 1.0 / carriage_mass
+  for i in first..=last {
+    leverage = (at - @points[i]).cross(direction)
+    give += leverage * leverage * @gives[i]
+  }
+
+  give
 }

@@ -19,7 +19,7 @@ fn settled(setup: Rig, pulls: Pulls) -> Arm {
 fn total_bend(arm: Arm) -> F64 { arm.joints.sum(joint => joint.angle) }
 
 test "an arm that isn't pulled hangs straight down" {
-  expect settled(rig.standard, [0, 0, 0]).fingertip() == point(0, 360)
+  expect settled(rig.standard, [0, 0, 0]).fingertip() == point(0, 380)
 }
 
 test "a cord on the right curls the arm to the right" {
@@ -42,11 +42,11 @@ test "a cord bends each joint the way its guide says, and no other joint at all"
 test "the joints share a pull as springs in a row do" (springs: [Spring; joint_count]) {
   var slackness = List<F64>()
   for i, spring in springs {
-    stiffness = (480_000.0 - 330_000.0 * F64(i) / 19.0) * spring.firmness
+    stiffness = (400_000.0 + 800_000.0 * (F64(19 - i) / 19.0).powi(2)) * spring.firmness
     slackness.push(if spring == :pinned { 0.0 } else { 1.0 / stiffness })
   }
 
-  tension = min(20.0 * 0.033 / (slackness.sum() + 1.0 / 600_000.0), 135_000.0)
+  tension = min(20.0 * 0.033 / (slackness.sum() + 1.0 / 1_200_000.0), 225_000.0)
   pulled = settled(Rig { ..rig_with(Route.along(:left, 0, 19)), springs }, [50, 0, 0])
   for i, joint in pulled.joints { expect joint.angle.is_near(tension * slackness[i], 0.002) }
 }
@@ -76,5 +76,5 @@ test "the arm trails behind its carriage, and then catches up" {
     if step == 150 { expect arm.fingertip().x < arm.carriage().x - 40.0 }
   }
 
-  expect (arm.fingertip() - point(400, 360)).length() < 1.0
+  expect (arm.fingertip() - point(400, 380)).length() < 1.0
 }

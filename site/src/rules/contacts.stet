@@ -1,12 +1,13 @@
 // Finds the places where two solids touch, or are about to.
 import ./arm { Arm }
 import ./friction { Friction, Push, Touch }
+import ./joint { step_seconds }
 import ./plane { Capsule, Point }
 import ./room
 import ./route { JointIndex, joint_count }
 import ./things { Thing }
 
-// Solids that are this close might meet within a step.
+// Solids that are this close might be knocked together within a step, even if they're still.
 const margin = 3.0
 
 pub const carriage_radius = 22.0
@@ -16,25 +17,27 @@ pub type Body = link(JointIndex) | thing(Int) | man | stand | bounds
 // `touch` is as `body` feels it. The key names the same contact from one step to the next.
 pub data Contact { key: Int, body: Body, other: Body, gap: F64, touch: Touch }
 
-data Solid { body: Body, shape: Capsule, friction: Friction, center: Point, reach: F64 }
+// `travel` is how far it may move in this step, and `reach` how far from its center it may then be.
+data Solid { body: Body, shape: Capsule, friction: Friction, travel: F64, center: Point, reach: F64 }
 
-fn solid(body: Body, shape: Capsule, friction: Friction) -> Solid {
-  reach = (shape.to - shape.from).length() / 2.0 + shape.radius
-  Solid { body, shape, friction, center: shape.from.mix(shape.to, 0.5), reach }
+fn solid(body: Body, shape: Capsule, friction: Friction, speed: F64 = 0.0) -> Solid {
+  travel = speed * step_seconds
+  reach = (shape.to - shape.from).length() / 2.0 + shape.radius + travel
+  Solid { body, shape, friction, travel, center: shape.from.mix(shape.to, 0.5), reach }
 }
 
 // The links come first, so a contact that involves the arm always has a link as its `body`.
 fn solids_of(scratcher: Arm, loose: [Thing]) -> List<Solid> {
-  carriage = Capsule {
-    from: scratcher.carriage(),
-    to: scratcher.carriage(),
-    radius: carriage_radius,
+  housing = plane.disc(scratcher.carriage().x, scratcher.carriage().y, carriage_radius)
+  var solids: List<Solid> = [solid(:link(0), housing, 0.2)]
+  for link in 0..joint_count {
+    speed = scratcher.velocity_at(link, scratcher.points[link + 1]).length()
+    solids.push(solid(:link(link), scratcher.link(link), 0.9, speed: speed))
   }
 
-  var solids: List<Solid> = [solid(:link(0), carriage, 0.2)]
-  for link in 0..joint_count { solids.push(solid(:link(link), scratcher.link(link), 0.9)) }
   for index, thing in loose {
-    for part in thing.shape() { solids.push(solid(:thing(index), part, thing.kind.friction)) }
+    speed = thing.velocity.length() + thing.spin.abs() * thing.kind.girth * 2.0
+    for part in thing.shape() { solids.push(solid(:thing(index), part, thing.kind.friction, speed: speed)) }
   }
 
   for part in room.man { solids.push(solid(:man, part, 0.3)) }
@@ -98,7 +101,7 @@ fn add_if_near(
   far: Point,
 ) {
   gap = (near - far).length() - first.shape.radius - second.shape.radius
-  if gap > margin { return }
+  if gap > margin + first.travel + second.travel { return }
   normal = (near - far).normalize() else return
 
   // The arm's own sides are polished, so that it coils up instead of jamming.

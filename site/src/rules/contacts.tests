@@ -5,15 +5,15 @@ const far_above = point(500, -1000)
 test "an arm in the open touches nothing" { expect find(Arm(point(300, 100)), []).is_empty() }
 
 test "a fingertip just above the floor has one contact, which points up" {
-  // The arm is 360 long, and its last link's radius is 7.7.
-  [contact] = find(Arm(point(300, 311.3)), []) else panic("there should be one contact")
+  // The arm is 380 long, and its last link's radius is 9.72.
+  [contact] = find(Arm(point(300, 309.28)), []) else panic("there should be one contact")
   expect contact.body == :link(19) and contact.other == :bounds
   expect contact.gap.is_near(1.0, 1e-6)
   expect (contact.touch.normal - point(0, -1)).length() < 1e-6
 }
 
 test "soap on the floor rests on both its ends, with the soap's friction" {
-  found = find(Arm(far_above), [Thing(:soap, point(300, 662))])
+  found = find(Arm(far_above), [Thing(:soap, point(300, 682))])
   expect found.map(contact => contact.touch.point.x.round()) == [314.0, 286.0]
   expect found.all(contact => contact.touch.push.friction == 0.05)
 }

@@ -13,8 +13,8 @@ pub const ticks_per_radian = 100_000
 // A full pull draws in enough cord to bend each joint on its route by this much.
 pub const full_bend = 66_000
 pub const full_pull = 1000
-pub const tension_per_tick = 6
-pub const max_tension = 900_000
+pub const tension_per_tick = 12
+pub const max_tension = 1_500_000
 
 // How far a handle is pulled, in thousandths of its travel.
 pub type Pull = Int where 0 <= it <= full_pull

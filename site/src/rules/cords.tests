@@ -3,7 +3,7 @@ const top_four = Route.along(:left, 0, 3)
 
 test "a pull that no joint has taken up is all stretch" {
   expect drawn_in(top_four, 100) == 26_400
-  expect tension(top_four, 100, straight) == 158_400
+  expect tension(top_four, 100, straight) == 316_800
 }
 
 test "only bends toward the cord and above its anchor take it up" {
@@ -12,12 +12,12 @@ test "only bends toward the cord and above its anchor take it up" {
   bends[1] = -1000
   bends[4] = 50_000
   expect taken_up(top_four, bends) == 19_000
-  expect tension(top_four, 100, bends) == 44_400
+  expect tension(top_four, 100, bends) == 88_800
 }
 
 test "a cord can't push" { expect tension(top_four, 100, [30_000; joint_count]) == 0 }
 
 test "a handle slips before its cord gets too tight" {
-  expect tension(top_four, 100, [-30_000; joint_count]) == 270_000
-  expect tension(top_four, 1000, straight) == 900_000
+  expect tension(top_four, 100, [-30_000; joint_count]) == 450_000
+  expect tension(top_four, 1000, straight) == 1_500_000
 }

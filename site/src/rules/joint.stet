@@ -8,7 +8,7 @@ pub const step_seconds: F64 = 1.0 / 240.0
 
 // A joint meets a stop at this angle, which is in radians.
 pub const max_angle = 0.72
-const stop_stiffness = 12_000_000.0
+const stop_stiffness = 30_000_000.0
 
 pub data Joint { angle: F64 = 0.0, spin: F64 = 0.0 }
 
@@ -20,8 +20,8 @@ pub fn Build.of(index: JointIndex, spring: Spring) -> Build {
   claim if spring == :pinned { result.give == 0.0 }
 
   height = 1.0 - F64(index) / F64(joint_count - 1)
-  stiffness = 150_000.0 + 330_000.0 * height
-  inertia = 900.0 + 6000.0 * height * height
+  stiffness = 400_000.0 + 800_000.0 * height * height
+  inertia = 1800.0 + 16_000.0 * height * height
   Build {
     stiffness: stiffness * spring.firmness,
     damping: 0.9 * (stiffness * inertia).sqrt(),

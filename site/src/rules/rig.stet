@@ -64,5 +64,5 @@ pub proof fn only_pulled_cords_twist(rig: Rig, pulls: Pulls, bends: Bends, joint
 
 // Red curls the whole arm, gold closes the lower half like a hook, and blue leans the upper half.
 pub const standard = Rig {
-  routes: [Route.along(:right, 0, 19), Route.along(:right, 10, 19), Route.along(:left, 0, 9)],
+  routes: [Route.along(:right, 0, 19), Route.along(:left, 10, 19), Route.along(:left, 0, 9)],
 }

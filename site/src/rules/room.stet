@@ -3,32 +3,28 @@ import ./plane { Capsule, Point, capsule, disc, point }
 import ./things { Kind }
 
 pub const width = 1200.0
-pub const height = 720.0
-pub const floor = 680.0
+pub const height = 740.0
+pub const floor = 700.0
 
 // The right-hand wall of the room, beyond which the handles hang.
 pub const wall = 1010.0
 
-pub const carriage_home = point(390, 150)
+pub const carriage_home = point(370, 200)
 
 // The nearest place to `target` that the carriage can reach.
 pub fn within_reach(target: Point) -> Point {
-  point(target.x.clamp(60.0, wall - 50.0), target.y.clamp(90.0, 370.0))
+  point(target.x.clamp(60.0, wall - 50.0), target.y.clamp(70.0, 305.0))
 }
 
 // He sits on a stool, facing right.
-pub const head = capsule(550, 400, 572, 400, 42)
-pub const torso = capsule(526, 498, 516, 548, 62)
-
-pub const man: List<Capsule> = [
-  head,
-  torso,
-  disc(616, 404, 12),
-  capsule(550, 548, 628, 546, 15),
-  capsule(540, 584, 634, 584, 26),
-  capsule(640, 590, 642, 660, 19),
-  capsule(642, 668, 678, 668, 12),
-]
+pub const head = capsule(550, 420, 572, 420, 42)
+pub const torso = capsule(526, 518, 516, 568, 62)
+const nose = disc(616, 424, 12)
+const forearm = capsule(550, 568, 628, 566, 15)
+const thigh = capsule(540, 604, 634, 604, 26)
+const shin = capsule(640, 610, 642, 680, 19)
+const slipper = capsule(642, 688, 678, 688, 12)
+pub const man: List<Capsule> = [head, torso, nose, forearm, thigh, shin, slipper]
 
 // The floor and the two walls are so thick that nothing can be forced through them.
 pub const bounds: List<Capsule> = [
@@ -39,15 +35,15 @@ pub const bounds: List<Capsule> = [
 
 pub table home_of(kind: Kind) -> Point {
   :teacup => point(820, 522)
-  :lamp   => point(240, 518)
+  :lamp   => point(230, 518)
   :soap   => point(80, 522)
-  :hat    => point(561, 340)
+  :hat    => point(561, 360)
 }
 
 // The stands are against the back wall. Things rest on them, and the arm swings in front.
 pub const stands: List<Capsule> = [
   capsule(784, 556, 856, 556, 6),
-  capsule(200, 566, 280, 566, 6),
+  capsule(190, 566, 270, 566, 6),
   capsule(52, 546, 108, 546, 6),
   disc(42, 538, 6),
   disc(118, 538, 6),

@@ -22,8 +22,8 @@ pub fn Kind.weight(self) -> F64 { @mass * gravity }
 pub fn Kind.outline(self) -> List<Capsule> {
   match self {
     :teacup => [
-      disc(0, -2, 26), capsule(-24, -18, 24, -18, 10), capsule(-13, 23, 13, 23, 5),
-      disc(-36, -6, 11),
+      disc(0, -2, 26), capsule(-18, -16, 18, -16, 12), capsule(-11, 22, 11, 22, 6),
+      disc(-29, -6, 11),
     ]
     :lamp => [
       disc(0, 4, 32),

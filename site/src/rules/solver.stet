@@ -1,0 +1,155 @@
+// Works out how hard each contact pushes during one step.
+//
+// It goes over the contacts several times, and adjusts each one's push to stop the two surfaces
+// closing or sliding, given all the others (projected Gauss-Seidel). It can only propose a `Push`,
+// so however wrong it is, it can't glue things together or exceed their friction.
+import ./arm { Arm }
+import ./contacts { Body, Contact }
+import ./friction { Push }
+import ./joint { step_seconds }
+import ./plane { Point, point }
+import ./things { Thing, gravity }
+
+const rounds = 12
+
+// Surfaces are slightly soft. They part at this many times their overlap each second, less
+// `softness` for each unit of pressure.
+const parting_rate = 30.0
+const softness = 0.0008
+
+// How a thing would move under the pushes that have been tried so far.
+data Trial { center: Point, velocity: Point, spin: F64, give: F64, spin_give: F64 }
+
+// How much a contact's speed changes for each unit of pressure, and of rub.
+data Give { pressing: F64, rubbing: F64 }
+
+// Sets the push of each contact in `found`, and applies it to the arm. The things are left alone.
+pub fn solve(edit scratcher: Arm, loose: [Thing], edit found: List<Contact>, earlier: [Contact]) {
+  var trials = loose.map(falling)
+  gives = found.map(contact => Give {
+    pressing: give_along(scratcher, trials, contact, contact.touch.normal),
+    rubbing: give_along(scratcher, trials, contact, contact.touch.normal.perpendicular()),
+  })
+
+  // The last step's answer is nearly right, so the search starts from there.
+  for edit contact in found {
+    if earlier.first_where(it => it.key == contact.key) is some(before) {
+      set_push(
+        edit scratcher,
+        edit trials,
+        edit contact,
+        before.touch.push.pressure,
+        before.touch.push.rub,
+      )
+    }
+  }
+
+  for _ in 0..rounds {
+    for i, give in gives { adjust(edit scratcher, edit trials, edit found[i], give) }
+  }
+}
+
+fn falling(thing: Thing) -> Trial {
+  Trial {
+    center: thing.center,
+    velocity: thing.velocity + point(0, gravity * step_seconds),
+    spin: thing.spin,
+    give: 1.0 / thing.kind.mass,
+    spin_give: 1.0 / (thing.kind.mass * thing.kind.girth * thing.kind.girth),
+  }
+}
+
+fn adjust(edit scratcher: Arm, edit trials: List<Trial>, edit contact: Contact, give: Give) {
+  normal = contact.touch.normal
+  (pressure, rub) = (contact.touch.push.pressure, contact.touch.push.rub)
+
+  // Surfaces that are apart may close the gap, and no more.
+  rate = if contact.gap > 0.0 { 1.0 / step_seconds } else { parting_rate }
+  parting = relative_velocity(scratcher, trials, contact).dot(normal)
+  shortfall = -contact.gap * rate - parting - softness * pressure
+  if pressure == 0.0 and shortfall <= 0.0 { return }
+  set_push(
+    edit scratcher,
+    edit trials,
+    edit contact,
+    pressure + shortfall / (give.pressing + softness),
+    rub,
+  )
+
+  sliding = relative_velocity(scratcher, trials, contact).dot(normal.perpendicular())
+  (new_pressure, new_rub) = (contact.touch.push.pressure, contact.touch.push.rub)
+  set_push(
+    edit scratcher,
+    edit trials,
+    edit contact,
+    new_pressure,
+    new_rub - sliding / give.rubbing,
+  )
+}
+
+fn set_push(
+  edit scratcher: Arm,
+  edit trials: List<Trial>,
+  edit contact: Contact,
+  pressure: F64,
+  rub: F64,
+) {
+  before = contact.touch.force()
+  contact.touch.push = Push(contact.touch.push.friction, pressure, rub)
+  impulse = (contact.touch.force() - before) * step_seconds
+  shove(edit scratcher, edit trials, contact.body, contact.touch.point, impulse)
+  shove(edit scratcher, edit trials, contact.other, contact.touch.point, -impulse)
+}
+
+fn shove(edit scratcher: Arm, edit trials: List<Trial>, body: Body, at: Point, impulse: Point) {
+  match body {
+    :link(link) => scratcher.shove(link, at, impulse)
+    :thing(index) => {
+      edit trial = trials[index]
+      trial.velocity += impulse * trial.give
+      trial.spin += (at - trial.center).cross(impulse) * trial.spin_give
+    }
+    else => {}
+  }
+}
+
+fn relative_velocity(scratcher: Arm, trials: [Trial], contact: Contact) -> Point {
+  at = contact.touch.point
+  velocity_of(scratcher, trials, contact.body, at)
+    - velocity_of(scratcher, trials, contact.other, at)
+}
+
+fn velocity_of(scratcher: Arm, trials: [Trial], body: Body, at: Point) -> Point {
+  match body {
+    :link(link) => scratcher.velocity_at(link, at)
+    :thing(index) => {
+      trial = trials[index]
+      trial.velocity + (at - trial.center).perpendicular() * trial.spin
+    }
+    else => point(0, 0)
+  }
+}
+
+fn give_along(scratcher: Arm, trials: [Trial], contact: Contact, direction: Point) -> F64 {
+  at = contact.touch.point
+  give = match (contact.body, contact.other) {
+    // Where the arm meets itself, only the joints in between can open the gap.
+    (:link(upper), :link(lower)) => scratcher.give_at(upper + 1, lower, at, direction)
+    (body, other) => give_of(scratcher, trials, body, at, direction)
+      + give_of(scratcher, trials, other, at, direction)
+  }
+
+  give * step_seconds
+}
+
+fn give_of(scratcher: Arm, trials: [Trial], body: Body, at: Point, direction: Point) -> F64 {
+  match body {
+    :link(link) => scratcher.give_at(0, link, at, direction)
+    :thing(index) => {
+      trial = trials[index]
+      leverage = (at - trial.center).cross(direction)
+      trial.give + leverage * leverage * trial.spin_give
+    }
+    else => 0.0
+  }
+}

@@ -1,0 +1,49 @@
+// The arm and the things in the room, and how they move together through one step.
+import ./arm { Arm }
+import ./contacts { Contact }
+import ./cords { Pull }
+import ./plane { Point }
+import ./rig { Pulls, Rig, cord_count }
+import ./room
+import ./solver
+import ./things { Kind, Thing }
+
+// A handle follows the hand at this many thousandths of its travel in a step.
+const pull_speed = 3
+
+// What a person is doing: how far they want each handle pulled, and where they want the carriage.
+pub data Controls { pulls: Pulls = [0; cord_count], carriage: Point = room.carriage_home }
+
+pub type World {
+  pub readonly arm: Arm,
+  // There's one of each kind, in the kinds' order.
+  pub readonly things: List<Thing>,
+  pub readonly pulls: Pulls = [0; cord_count],
+  pub readonly contacts: List<Contact> = [],
+}
+
+pub fn World.new() -> World {
+  World {
+    arm: Arm(room.carriage_home),
+    things: Kind.all.map(kind => Thing(kind, room.home_of(kind))),
+  }
+}
+
+pub fn World.thing(self, kind: Kind) -> Thing { @things[Int(kind)] }
+
+pub fn World.step(edit self, rig: Rig, controls: Controls) {
+  for cord in 0..cord_count { @pulls[cord] = eased(@pulls[cord], controls.pulls[cord]) }
+  @arm.steer(room.within_reach(controls.carriage))
+  @arm.drive(rig, @pulls)
+
+  var found = contacts.find(@arm, @things)
+  solver.solve(edit @arm, @things, edit found, @contacts)
+  @contacts = found
+
+  @arm.move()
+  for index in 0..@things.size {
+    @things[index].advance(contacts.touches_on(index, @contacts))
+  }
+}
+
+fn eased(pull: Pull, wanted: Pull) -> Pull { wanted.clamp(pull - pull_speed, pull + pull_speed) }

@@ -1,0 +1,101 @@
+import ./cords { max_tension }
+import ./plane { point }
+import ./rig { standard }
+import ./route { Route }
+
+fn run(edit world: World, setup: Rig, controls: Controls, seconds: F64) {
+  for _ in 0..(seconds * 240.0).to_int_clamped() { world.step(setup, controls) }
+}
+
+fn height_of(world: World, kind: Kind) -> F64 { room.home_of(kind).y - world.thing(kind).center.y }
+
+// Hangs the arm beside the lamp, pulls the gold cord, and raises the carriage.
+fn after_hooking_lamp(pull: Pull) -> World {
+  var world = World()
+  run(edit world, standard, Controls { carriage: point(290, 305) }, 2.0)
+  run(edit world, standard, Controls { carriage: point(290, 305), pulls: [0, pull, 0] }, 2.0)
+  run(edit world, standard, Controls { carriage: point(290, 100), pulls: [0, pull, 0] }, 2.5)
+  world
+}
+
+test "a room that's left alone stays as it is, and its stands carry exactly what's on them" {
+  var world = World()
+  run(edit world, standard, Controls {}, 4.0)
+  for kind in Kind.all {
+    expect (world.thing(kind).center - room.home_of(kind)).length() < 0.2
+    lift = things.total_lift(contacts.touches_on(Int(kind), world.contacts))
+    expect lift.is_near(kind.weight(), 1.0)
+  }
+}
+
+test "a firm grip lifts the lamp, and letting go drops it" {
+  var world = after_hooking_lamp(900)
+  expect height_of(world, :lamp) > 150.0
+  run(edit world, standard, Controls { carriage: point(290, 100) }, 4.0)
+  expect height_of(world, :lamp) < 20.0
+}
+
+test "a loose grip doesn't lift the lamp" {
+  expect height_of(after_hooking_lamp(250), :lamp) < 20.0
+}
+
+test "when the man blocks the upper joints, the lower ones bend further" {
+  var free = World(), blocked = World()
+  run(edit free, standard, Controls { carriage: point(370, 70), pulls: [150, 0, 0] }, 4.0)
+  run(edit blocked, standard, Controls { carriage: point(450, 305) }, 2.0)
+  run(edit blocked, standard, Controls { carriage: point(450, 305), pulls: [150, 0, 0] }, 4.0)
+
+  expect free.contacts.all(it => it.body is not :link(_))
+  expect blocked.contacts.any(it => it.body is :link(_) and it.other == :man and it.is_pressed())
+  expect blocked.arm.joints[0].angle.abs() < free.arm.joints[0].angle.abs()
+  expect blocked.arm.tensions[0] > free.arm.tensions[0]
+  expect blocked.arm.joints[17].angle < free.arm.joints[17].angle - 0.02
+}
+
+data Fling { x: u8, y: u8, pulls: [u8; 3] }
+
+fn Fling.controls(self) -> Controls {
+  Controls {
+    carriage: point(F64(@x) * 4.0, F64(@y) * 1.5),
+    pulls: [Int(@pulls[0]) * 1000 / 255, Int(@pulls[1]) * 1000 / 255, Int(@pulls[2]) * 1000 / 255],
+  }
+}
+
+fn expect_sound(world: World) {
+  for contact in world.contacts { expect contact.gap > -6.0 }
+  for joint in world.arm.joints { expect joint.angle.abs() < 1.1 }
+  for thing in world.things {
+    expect 0.0 < thing.center.x < room.wall and thing.center.y < room.floor
+  }
+}
+
+test "however it's threaded and flung about, nothing sinks in, snaps or leaves the room" (
+  setup: Rig,
+  flings: [Fling; 3],
+) {
+  set_time_limit(120s)
+
+  var world = World()
+  for fling in flings {
+    for _ in 0..240 {
+      world.step(setup, fling.controls())
+      expect_sound(world)
+    }
+  }
+}
+
+test "an arm that snaps free at speed doesn't sink into what it hits" {
+  var setup = Rig { routes: [Route.along(:left, 0, 10); 3] }
+  setup.springs[3] = :pinned
+  var world = World()
+  for step in 0..720 {
+    fling = if step < 240 {
+      Fling { x: 0, y: 170, pulls: [0, 0, 16] }
+    } else {
+      Fling { x: 0, y: 0, pulls: [0, 0, 0] }
+    }
+
+    world.step(setup, fling.controls())
+    expect_sound(world)
+  }
+}
