@@ -18,7 +18,14 @@ pub type Body = link(JointIndex) | thing(Int) | man | stand | bounds
 pub data Contact { key: Int, body: Body, other: Body, gap: F64, touch: Touch }
 
 // `travel` is how far it may move in this step, and `reach` how far from its center it may then be.
-data Solid { body: Body, shape: Capsule, friction: Friction, travel: F64, center: Point, reach: F64 }
+data Solid {
+  body: Body,
+  shape: Capsule,
+  friction: Friction,
+  travel: F64,
+  center: Point,
+  reach: F64,
+}
 
 fn solid(body: Body, shape: Capsule, friction: Friction, speed: F64 = 0.0) -> Solid {
   travel = speed * step_seconds
@@ -37,7 +44,9 @@ fn solids_of(scratcher: Arm, loose: [Thing]) -> List<Solid> {
 
   for index, thing in loose {
     speed = thing.velocity.length() + thing.spin.abs() * thing.kind.girth * 2.0
-    for part in thing.shape() { solids.push(solid(:thing(index), part, thing.kind.friction, speed: speed)) }
+    for part in thing.shape() {
+      solids.push(solid(:thing(index), part, thing.kind.friction, speed: speed))
+    }
   }
 
   for part in room.man { solids.push(solid(:man, part, 0.3)) }
