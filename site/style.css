@@ -9,7 +9,7 @@
   --page: #fbf5e6;
 }
 
-body { background: var(--page) }
+html { background: var(--page) }
 
 .cord-red { --cord: #f0483e; --cord-text: #b3261e }
 .cord-gold { --cord: #ffd02e; --cord-text: #7d5a00 }

@@ -1,13 +1,45 @@
-// The picture of the room.
+// The picture of the room, and the dragging that's done in it.
+import ./pictures/handles { Handle, HandleBoard }
 import ./pictures/loose { LooseThing }
 import ./pictures/man { Man }
 import ./pictures/scenery { Scenery }
 import ./pictures/scratcher { Scratcher }
-import ./rules/rig
+import ./play
+import ./rules/plane { Point, point }
+import ./rules/rig { Cord }
 import ./rules/room
-import ./rules/world { World }
 
-var now = World()
+// What a pointer has hold of, and how far that was from the pointer when it was pressed.
+type Hold = handle(cord: Cord, offset: F64) | carriage(offset: Point)
+
+// Each finger has its own hold, so one can steer while others pull.
+var holds = Map<Int, Hold>()
+
+fn position(event: PointerEvent) -> Point { point(event.x, event.y) * (room.width / event.width) }
+
+fn press(event: PointerEvent) {
+  if event.button != 0 { return }
+  at = position(event)
+  if handles.cord_at(at.x) is some(cord) {
+    // A press beside the handle brings it to the pointer.
+    offset = handles.handle_y(play.scene.pulls[Int(cord)]) - at.y
+    @holds[event.id] = :handle(cord, if offset.abs() < 35.0 { offset } else { 0.0 })
+  } else {
+    @holds[event.id] = :carriage(play.controls.carriage - at)
+  }
+
+  drag(event)
+}
+
+fn drag(event: PointerEvent) {
+  hold = @holds.get(event.id) else return
+  match hold {
+    :handle(cord, offset) => play.pull(cord, handles.pull_at(position(event).y + offset))
+    :carriage(offset) => play.steer(position(event) + offset)
+  }
+}
+
+fn release(event: PointerEvent) { _ = @holds.swap_remove(event.id) }
 
 pub view Stage() {
   <div class="stage">
@@ -16,11 +48,25 @@ pub view Stage() {
       viewBox="0 0 {room.width} {room.height}"
       role="img"
       aria-label="The sitting room"
+      class.held={not @holds.is_empty()}
+      on.pointerdown={press(event)}
+      on.pointermove={drag(event)}
+      on.pointerup={release(event)}
+      on.pointercancel={release(event)}
     >
       <Scenery/>
-      <Man watching={@now.arm.fingertip()}/>
-      for thing in @now.things key thing.kind { <LooseThing thing={thing}/> }
-      <Scratcher scratcher={@now.arm} setup={rig.standard}/>
+      <HandleBoard/>
+      <Man watching={play.scene.arm.fingertip()}/>
+      for thing in play.scene.things key thing.kind { <LooseThing thing={thing}/> }
+      for cord in Cord.all {
+        <Handle
+          cord={cord}
+          pull={play.scene.pulls[Int(cord)]}
+          tension={play.scene.arm.tensions[Int(cord)]}
+          carriage={play.scene.arm.carriage()}
+        />
+      }
+      <Scratcher scratcher={play.scene.arm} setup={rig.standard}/>
     </svg>
   </div>
 }

@@ -9,7 +9,7 @@ import ./solver
 import ./things { Kind, Thing }
 
 // A handle follows the hand at this many thousandths of its travel in a step.
-const pull_speed = 3
+const pull_speed = 4
 
 // What a person is doing: how far they want each handle pulled, and where they want the carriage.
 pub data Controls { pulls: Pulls = [0; cord_count], carriage: Point = room.carriage_home }

@@ -1,0 +1,46 @@
+// Ways for page tests to work the room and to read its drawing back.
+import test_tabs { BrowserTab, css, open_tab }
+import ./rules/plane { Point, point }
+
+// Twenty frames a second is the fewest at which the room keeps real time.
+pub fn open_room(address: Str = "/") -> BrowserTab {
+  tab = open_tab(address)
+  tab.set_frame_rate(20)
+  tab
+}
+
+pub fn drag_in(tab: BrowserTab, target: Str, from: Point, to: Point) {
+  tab.point_at(css(target), from.x, from.y)
+  tab.pointer_down()
+  tab.point_at(css(target), to.x, to.y)
+  tab.pointer_up()
+}
+
+fn numbers(tab: BrowserTab, selector: Str, attribute: Str) -> List<F64> {
+  text = tab.attribute(css(selector), attribute) else panic("{selector} has no {attribute}")
+  text
+    .replace("(", " ")
+    .replace(")", " ")
+    .replace(",", " ")
+    .words()
+    .list()
+    .filter_map(word => word.to_float())
+}
+
+// Where an element's transform puts it.
+pub fn place_of(tab: BrowserTab, selector: Str) -> Point {
+  [x, y, ..] = numbers(tab, selector, "transform") else panic("{selector} has no place")
+  point(x, y)
+}
+
+pub fn points_of(tab: BrowserTab, selector: Str) -> List<Point> {
+  all = numbers(tab, selector, "points")
+  List.filled_by(all.size / 2, i => point(all[2 * i], all[2 * i + 1]))
+}
+
+// The twenty joints, and then the fingertip.
+pub fn arm_points(tab: BrowserTab) -> List<Point> { points_of(tab, ".scratcher .shadow") }
+
+pub fn handle_heights(tab: BrowserTab) -> List<F64> {
+  ["red", "gold", "blue"].map(cord => place_of(tab, ".cord-{cord} .handle").y)
+}

@@ -1,0 +1,31 @@
+// The room as it is now, what the person is doing to it, and the loop that keeps it moving.
+import ./rules/cords { full_pull }
+import ./rules/joint { step_seconds }
+import ./rules/plane { Point }
+import ./rules/rig { Cord }
+import ./rules/room
+import ./rules/world { Controls, World }
+
+pub var scene = World()
+pub var controls = Controls {}
+
+task keep_moving {
+  var last_frame = await Window.next_frame()
+  var seconds_owed = 0.0
+  loop {
+    now = await Window.next_frame()
+
+    // A hidden tab gets no frames, so a long gap counts as a short one.
+    seconds_owed += min(now - last_frame, 50.0) / 1000.0
+    last_frame = now
+    while seconds_owed >= step_seconds {
+      @scene.step(rig.standard, @controls)
+      seconds_owed -= step_seconds
+    }
+  }
+}
+
+// A handle stays where it's left, so that one hand can work all three.
+pub fn pull(cord: Cord, amount: Int) { @controls.pulls[Int(cord)] = amount.clamp(0, full_pull) }
+
+pub fn steer(target: Point) { @controls.carriage = room.within_reach(target) }

@@ -1,0 +1,73 @@
+import test_tabs { css, wait }
+import ./helpers { arm_points, drag_in, handle_heights, open_room, place_of, points_of }
+
+with test_tabs
+
+test "dragging a handle pulls its cord, and it stays where it's left" {
+  tab = open_room()
+  drag_in(tab, "#room", point(370, 200), point(370, 70))  // This lifts the hand clear of the lamp.
+  wait(1s)
+  drag_in(tab, "#room", point(1105, 180), point(1000, 405))
+  wait(3s)
+  expect handle_heights(tab) == [170.0, 395.0, 170.0]
+
+  // The gold cord runs down the middle of the first ten joints, and then down the left.
+  joints = arm_points(tab)
+  expect joints[10] == point(370, 260)
+  expect joints[15].x < 330.0
+}
+
+test "a handle can't be dragged past either end" {
+  tab = open_room()
+  drag_in(tab, "#room", point(1163, 170), point(1163, 735))
+  wait(2s)
+  expect handle_heights(tab) == [170.0, 170.0, 620.0]
+  drag_in(tab, "#room", point(1163, 620), point(1163, 5))
+  wait(2s)
+  expect handle_heights(tab) == [170.0, 170.0, 170.0]
+}
+
+test "dragging anywhere in the room moves the carriage by as much, as far as it can go" {
+  tab = open_room()
+  drag_in(tab, "#room", point(700, 300), point(680, 240))
+  wait(3s)
+  expect place_of(tab, ".carriage") == point(350, 140)
+  drag_in(tab, "#room", point(700, 300), point(700, 10))
+  wait(3s)
+  expect place_of(tab, ".carriage") == point(350, 70)
+}
+
+test "one finger steers while another pulls, and an interrupted touch lets go of both" {
+  tab = open_room()
+  tab.finger_down(css("#room"), 370.0, 200.0, finger: 1)
+  tab.finger_down(css("#room"), 1105.0, 170.0, finger: 2)
+  tab.finger_move(css("#room"), 370.0, 100.0, finger: 1)
+  tab.finger_move(css("#room"), 1105.0, 260.0, finger: 2)
+  expect tab.count(css("#room.held")) == 1
+  tab.cancel_touch()
+  wait(2s)
+  expect tab.count(css("#room.held")) == 0
+  expect place_of(tab, ".carriage") == point(370, 100)
+  expect handle_heights(tab) == [170.0, 260.0, 170.0]
+}
+
+test "each cord is drawn through its own guides, down to its anchor" {
+  tab = open_room()
+  expect points_of(tab, ".threaded.cord-red polyline").map(it => it.x > 374.0)
+    == List.filled(20, true)
+  expect points_of(tab, ".threaded.cord-gold polyline").map(it => it.x < 366.0)
+    == List.filled(10, false) + List.filled(10, true)
+  expect points_of(tab, ".threaded.cord-blue polyline").map(it => it.x < 366.0)
+    == List.filled(10, true)
+}
+
+test "the arm can be made to lift the lamp" {
+  tab = open_room()
+  drag_in(tab, "#room", point(370, 200), point(290, 305))
+  wait(2s)
+  drag_in(tab, "#room", point(1105, 170), point(1105, 580))
+  wait(2s)
+  drag_in(tab, "#room", point(290, 305), point(290, 100))
+  wait(2s)
+  expect place_of(tab, "[data-kind=lamp]").y < 370.0
+}
