@@ -1,11 +1,13 @@
+import ./dashboard { Dashboard }
+import ./keyboard
 import ./stage { Stage }
 
 view Page() {
-  <main class="light">
+  <main class="light" on.keydown={keyboard.press(event)} on.keyup={keyboard.release(event)}>
     <header class="masthead">
       <h1>"The Overeager Back Scratcher"</h1>
       <p>"Twenty springy joints, three cords, no motors and one remarkably patient man."</p>
     </header>
-    <div class="theater"><Stage/></div>
+    <div class="theater"><Stage/><Dashboard/></div>
   </main>
 }

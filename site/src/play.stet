@@ -29,3 +29,10 @@ task keep_moving {
 pub fn pull(cord: Cord, amount: Int) { @controls.pulls[Int(cord)] = amount.clamp(0, full_pull) }
 
 pub fn steer(target: Point) { @controls.carriage = room.within_reach(target) }
+
+pub fn let_go() { @controls.pulls = [0; rig.cord_count] }
+
+pub fn tidy_up() {
+  @scene = World()
+  @controls = Controls {}
+}

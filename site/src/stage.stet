@@ -42,7 +42,8 @@ fn drag(event: PointerEvent) {
 fn release(event: PointerEvent) { _ = @holds.swap_remove(event.id) }
 
 pub view Stage() {
-  <div class="stage">
+  // It can take the focus, so that after a press in it the arrows move the carriage.
+  <div class="stage" tabindex="0" role="group" aria-label="The room. The arrow keys move the arm.">
     <svg
       id="room"
       viewBox="0 0 {room.width} {room.height}"

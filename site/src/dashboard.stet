@@ -1,0 +1,48 @@
+// The sliders and buttons under the room.
+import icons { Icon }
+import ./keyboard
+import ./play
+import ./rules/cords { Tension, max_tension }
+import ./rules/rig { Cord }
+
+pub view Dashboard() {
+  <div class="dashboard">
+    for cord in Cord.all { <CordSlider cord={cord}/> }
+    <div class="buttons">
+      <button
+        class="small"
+        disabled={play.controls.pulls.all(pull => pull == 0)}
+        on.click={play.let_go()}
+      >
+        <Icon name={icons.hand}/>"Let go"
+      </button>
+      <button class="small" on.click={play.tidy_up()}>
+        <Icon name={icons.rotate_ccw}/>"Tidy up"
+      </button>
+    </div>
+  </div>
+}
+
+fn describe(tension: Tension) -> Text {
+  if tension == 0 { "slack" } else { "{(tension * 100).ceil_div(max_tension)}% taut" }
+}
+
+view CordSlider(cord: Cord) {
+  live percent: Int = play.controls.pulls[Int(cord)] / 10
+  live keys = keyboard.keys_of(cord)
+
+  <div class="slider cord-{cord.name}">
+    <b>{cord.label}</b>
+    <span class="keys"><kbd>{@keys.0.upper_ascii()}</kbd><kbd>{@keys.1.upper_ascii()}</kbd></span>
+    <span class="tension">{describe(play.scene.arm.tensions[Int(cord)])}</span>
+    <input
+      type="range"
+      aria-label="Pull the {cord.name} cord"
+      min="0"
+      max="100"
+      value={@percent}
+      on.input={play.pull(cord, value * 10)}
+      on.keydown={keyboard.keep_arrows(event)}
+    />
+  </div>
+}
