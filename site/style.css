@@ -17,7 +17,7 @@ html { background: var(--page) }
 
 main {
   display: grid;
-  grid-template-columns: minmax(0, 1fr) 19.5rem;
+  grid-template-columns: minmax(0, 1fr) 21rem;
   gap: 0.6rem 1.5rem;
   align-items: start;
   max-width: max(70rem, 162dvh);

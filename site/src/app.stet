@@ -1,3 +1,4 @@
+import ./board { Board }
 import ./dashboard { Dashboard }
 import ./keyboard
 import ./stage { Stage }
@@ -9,5 +10,6 @@ view Page() {
       <p>"Twenty springy joints, three cords, no motors and one remarkably patient man."</p>
     </header>
     <div class="theater"><Stage/><Dashboard/></div>
+    <Board/>
   </main>
 }

@@ -44,3 +44,10 @@ pub fn arm_points(tab: BrowserTab) -> List<Point> { points_of(tab, ".scratcher .
 pub fn handle_heights(tab: BrowserTab) -> List<F64> {
   ["red", "gold", "blue"].map(cord => place_of(tab, ".cord-{cord} .handle").y)
 }
+
+// A cord's route on the board, with a letter for the guide at each joint down to its anchor.
+pub fn laced(tab: BrowserTab, cord: Str) -> Text {
+  points_of(tab, "#lacing-{cord} .cord")[1..]
+    .map(it => if it.x < 24.0 { "l" } else if it.x < 48.0 { "m" } else { "r" })
+    .join("")
+}

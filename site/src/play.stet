@@ -5,6 +5,7 @@ import ./rules/plane { Point }
 import ./rules/rig { Cord }
 import ./rules/room
 import ./rules/world { Controls, World }
+import ./workshop
 
 pub var scene = World()
 pub var controls = Controls {}
@@ -19,7 +20,7 @@ task keep_moving {
     seconds_owed += min(now - last_frame, 50.0) / 1000.0
     last_frame = now
     while seconds_owed >= step_seconds {
-      @scene.step(rig.standard, @controls)
+      @scene.step(workshop.setup, @controls)
       seconds_owed -= step_seconds
     }
   }

@@ -8,6 +8,7 @@ import ./play
 import ./rules/plane { Point, point }
 import ./rules/rig { Cord }
 import ./rules/room
+import ./workshop
 
 // What a pointer has hold of, and how far that was from the pointer when it was pressed.
 type Hold = handle(cord: Cord, offset: F64) | carriage(offset: Point)
@@ -67,7 +68,7 @@ pub view Stage() {
           carriage={play.scene.arm.carriage()}
         />
       }
-      <Scratcher scratcher={play.scene.arm} setup={rig.standard}/>
+      <Scratcher scratcher={play.scene.arm} setup={workshop.setup}/>
     </svg>
   </div>
 }

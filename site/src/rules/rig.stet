@@ -18,6 +18,8 @@ pub table Spring | firmness: F64 | letter: Char {
   pinned         | 1.0           | 'p'
 }
 
+pub fn Spring.next(self) -> Spring { Spring.all[(Int(self) + 1) % Spring.all.size] }
+
 pub data Rig { routes: [Route; cord_count], springs: [Spring; joint_count] = [:plain; joint_count] }
 
 pub type Pulls = [Pull; cord_count]

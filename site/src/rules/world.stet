@@ -5,6 +5,7 @@ import ./cords { Pull }
 import ./plane { Point }
 import ./rig { Pulls, Rig, cord_count }
 import ./room
+import ./route { JointIndex }
 import ./solver
 import ./things { Kind, Thing }
 
@@ -30,6 +31,10 @@ pub fn World.new() -> World {
 }
 
 pub fn World.thing(self, kind: Kind) -> Thing { @things[Int(kind)] }
+
+pub fn World.is_link_pressed(self, link: JointIndex) -> Bool {
+  @contacts.any(it => it.is_pressed() and (it.body == :link(link) or it.other == :link(link)))
+}
 
 pub fn World.step(edit self, rig: Rig, controls: Controls) {
   for cord in 0..cord_count { @pulls[cord] = eased(@pulls[cord], controls.pulls[cord]) }
