@@ -1,3 +1,5 @@
+import widgets/toasts
+import widgets/tooltips
 import ./board { Board }
 import ./dashboard { Dashboard }
 import ./keyboard
@@ -11,5 +13,7 @@ view Page() {
     </header>
     <div class="theater"><Stage/><Dashboard/></div>
     <Board/>
+    <toasts.ToastList/>
+    <tooltips.Tooltips/>
   </main>
 }

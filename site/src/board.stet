@@ -5,19 +5,14 @@ import ./play
 import ./rules/joint { max_angle }
 import ./rules/rig { Cord, Spring }
 import ./rules/route { JointIndex, joint_count }
+import ./toolbar { Toolbar }
 import ./workshop
 
 pub view Board() {
   <section class="board" aria-labelledby="board-title">
     <header>
       <h2 id="board-title">"Threading"</h2>
-      <button
-        class="small ghost"
-        disabled={not workshop.can_undo}
-        on.click={workshop.undo_change()}
-      >
-        <Icon name={icons.undo_2}/>"Undo"
-      </button>
+      <Toolbar/>
     </header>
     <div class="sheet">
       <div>
@@ -38,7 +33,7 @@ pub view Board() {
           <button
             class="plain heading flip"
             aria-label="Flip the {cord.name} cord"
-            title="Swap left and right"
+            data-tip="Swap left and right"
             on.click={workshop.flip(cord)}
           >
             {cord.label}<Icon name={icons.arrow_left_right}/>
@@ -73,7 +68,7 @@ view JointRow(index: JointIndex, spring: Spring, angle: F64, is_touching: Bool) 
       class="plain spring"
       data-spring={spring.name}
       aria-label="Spring {index + 1}: {spring.name}"
-      title={spring.name}
+      data-tip="This spring is {spring.name}"
       on.click={workshop.swap_spring(index)}
     >
       <svg viewBox="0 0 24 16" aria-hidden="true"><path d={spring_drawing(spring)}/></svg>

@@ -50,7 +50,7 @@ pub fn Route.mirrored(self) -> Route {
   Route { guides, anchor: @anchor }
 }
 
-table opposite(guide: Guide) -> Guide {
+pub table opposite(guide: Guide) -> Guide {
   :left   => :right
   :middle => :middle
   :right  => :left

@@ -1,0 +1,56 @@
+// The buttons that work on the whole threading.
+import browser
+import icons { Icon }
+import widgets/menus
+import widgets/toasts
+import ./keyboard
+import ./rules/notation
+import ./rules/patterns { Pattern }
+import ./workshop
+
+action copy_link() {
+  skip if running
+
+  link = "{window.location.origin}{window.location.pathname}?rig={notation.write(workshop.setup)}"
+  if await Clipboard.write(link) {
+    toasts.show("Copied a link to this threading.", kind: :success)
+  } else {
+    toasts.show("This browser wouldn't copy it. The link is {link}", duration: 0s)
+  }
+}
+
+pub view Toolbar() {
+  <div class="row" style.gap="0" on.keydown={keyboard.keep_arrows(event)}>
+    <menus.Menu class="small">
+      view label() { "Patterns" <Icon name={icons.chevron_down}/> }
+      for pattern in Pattern.all {
+        <menus.RadioItem
+          checked={workshop.setup == pattern.rig()}
+          on.click={workshop.replace_with(pattern.rig())}
+        >
+          {pattern.label}
+        </menus.RadioItem>
+      }
+      <menus.MenuItem on.click={workshop.replace_with(patterns.tangle(Random.below(1_000_000)))}>
+        "A random tangle"
+      </menus.MenuItem>
+    </menus.Menu>
+    <button
+      class="small ghost icon"
+      aria-label="Undo"
+      data-tip="Undo"
+      disabled={not workshop.can_undo}
+      on.click={workshop.undo_change()}
+    >
+      <Icon name={icons.undo_2}/>
+    </button>
+    <button
+      class="small ghost icon"
+      aria-label="Copy a link"
+      data-tip="Copy a link to this threading"
+      on.click={copy_link()}
+    >
+      <Icon name={icons.link}/>
+    </button>
+  </div>
+}
