@@ -1,0 +1,19 @@
+// A room, and how the jobs in it are going.
+import ./jobs { Job, job_count }
+import ./rig { Rig }
+import ./world { Controls, World }
+
+pub type Game { pub readonly scene: World = World(), shares: [F64; job_count] = [0.0; job_count] }
+
+pub fn Game.new() -> Game { Game {} }
+
+pub fn Game.share_of(self, job: Job) -> F64 { @shares[Int(job)] }
+pub fn Game.is_done(self, job: Job) -> Bool { @share_of(job) >= 1.0 }
+
+// Every job counts at all times, whichever one the person is reading about.
+pub fn Game.step(edit self, rig: Rig, controls: Controls) {
+  @scene.step(rig, controls)
+  for job in Job.all {
+    @shares[Int(job)] = jobs.advanced(job, @share_of(job), @scene)
+  }
+}

@@ -1,0 +1,61 @@
+import ./game { Game }
+import ./plane { Point }
+import ./rig { Pulls }
+import ./world { Controls }
+
+fn hold(edit playing: Game, carriage: Point, pulls: Pulls, steps: Int) {
+  for _ in 0..steps { playing.step(rig.standard, Controls { carriage, pulls }) }
+}
+
+fn gripping_lamp() -> Game {
+  var playing = Game()
+  hold(edit playing, point(290, 305), [0, 0, 0], 480)
+  hold(edit playing, point(290, 305), [0, 900, 0], 480)
+  playing
+}
+
+expect Job.all.size == job_count
+
+test "a lamp that's lifted short of the line doesn't count" {
+  var playing = gripping_lamp()
+  hold(edit playing, point(290, 220), [0, 900, 0], 960)
+  expect is_aloft(playing.scene, :lamp) and height_of(playing.scene, :lamp) > 50.0
+  expect senses.carried_share(playing.scene, :lamp).is_near(1.0, 0.05)
+  expect playing.share_of(:lamp) == 0.0
+}
+
+test "a lamp that's dropped early loses its progress, and one that's held keeps it" {
+  var playing = gripping_lamp()
+  hold(edit playing, point(290, 100), [0, 900, 0], 240)
+  expect 0.1 < playing.share_of(:lamp) < 0.6
+
+  var patient = copy playing
+  hold(edit patient, point(290, 100), [0, 900, 0], 480)
+  hold(edit patient, point(290, 305), [0, 0, 0], 480)
+  hold(edit playing, point(290, 305), [0, 0, 0], 480)
+  expect patient.is_done(:lamp) and playing.share_of(:lamp) == 0.0
+}
+
+test "fingers that only rest on the itch don't scratch it" {
+  var playing = Game()
+  hold(edit playing, point(385, 190), [100, 0, 0], 720)
+  arrived = playing.share_of(:itch)
+  hold(edit playing, point(385, 190), [100, 0, 0], 1200)
+  expect senses.links_on_man(playing.scene) > 0
+  expect playing.share_of(:itch).is_near(arrived, 0.01)
+}
+
+test "scratching the wrong place doesn't count" {
+  var playing = Game()
+  for i in 0..8 {
+    hold(edit playing, point(400, if i % 2 == 0 { 305.0 } else { 270.0 }), [60, 0, 0], 120)
+  }
+
+  expect senses.links_on_man(playing.scene) > 0 and playing.share_of(:itch) < 0.05
+}
+
+test "a thing that's brushed while it's on its stand isn't aloft" {
+  var playing = Game()
+  hold(edit playing, point(370, 200), [0, 400, 0], 720)
+  expect senses.is_gripped(playing.scene, :lamp) and not is_aloft(playing.scene, :lamp)
+}
