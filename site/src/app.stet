@@ -2,6 +2,7 @@ import widgets/toasts
 import widgets/tooltips
 import ./board { Board }
 import ./dashboard { Dashboard }
+import ./job_card { JobCard }
 import ./keyboard
 import ./stage { Stage }
 
@@ -11,7 +12,7 @@ view Page() {
       <h1>"The Overeager Back Scratcher"</h1>
       <p>"Twenty springy joints, three cords, no motors and one remarkably patient man."</p>
     </header>
-    <div class="theater"><Stage/><Dashboard/></div>
+    <div class="theater"><JobCard/><Stage/><Dashboard/></div>
     <Board/>
     <toasts.ToastList/>
     <tooltips.Tooltips/>

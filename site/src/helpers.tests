@@ -1,5 +1,5 @@
 // Ways for page tests to work the room and to read its drawing back.
-import test_tabs { BrowserTab, css, open_tab }
+import test_tabs { BrowserTab, css, open_tab, wait }
 import ./rules/plane { Point, point }
 
 // Twenty frames a second is the fewest at which the room keeps real time.
@@ -50,4 +50,17 @@ pub fn laced(tab: BrowserTab, cord: Str) -> Text {
   points_of(tab, "#lacing-{cord} .cord")[1..]
     .map(it => if it.x < 24.0 { "l" } else if it.x < 48.0 { "m" } else { "r" })
     .join("")
+}
+
+// Drags the carriage to a place, and waits for the arm to get there.
+pub fn steer(tab: BrowserTab, x: F64, y: F64, time: Duration) {
+  drag_in(tab, "#room", place_of(tab, ".carriage"), point(x, y))
+  wait(time)
+}
+
+pub fn lift_lamp(tab: BrowserTab) {
+  steer(tab, 290, 305, 2s)
+  tab.type("Pull the gold cord", "90")
+  wait(2s)
+  steer(tab, 290, 100, 3s)
 }

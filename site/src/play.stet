@@ -1,13 +1,17 @@
 // The room as it is now, what the person is doing to it, and the loop that keeps it moving.
 import ./rules/cords { full_pull }
+import ./checklist
+import ./rules/game { Game }
+import ./rules/jobs { Job }
 import ./rules/joint { step_seconds }
 import ./rules/plane { Point }
 import ./rules/rig { Cord }
 import ./rules/room
-import ./rules/world { Controls, World }
+import ./rules/world { Controls }
 import ./workshop
 
-pub var scene = World()
+pub var shown = Game()
+pub live scene = @shown.scene
 pub var controls = Controls {}
 
 task keep_moving {
@@ -20,9 +24,17 @@ task keep_moving {
     seconds_owed += min(now - last_frame, 50.0) / 1000.0
     last_frame = now
     while seconds_owed >= step_seconds {
-      @scene.step(workshop.setup, @controls)
+      step()
       seconds_owed -= step_seconds
     }
+  }
+}
+
+fn step() {
+  unfinished = Job.all.filter(job => not @shown.is_done(job))
+  @shown.step(workshop.setup, @controls)
+  for job in unfinished {
+    if @shown.is_done(job) { checklist.tick(job) }
   }
 }
 
@@ -34,6 +46,6 @@ pub fn steer(target: Point) { @controls.carriage = room.within_reach(target) }
 pub fn let_go() { @controls.pulls = [0; rig.cord_count] }
 
 pub fn tidy_up() {
-  @scene = World()
+  @shown = Game()
   @controls = Controls {}
 }

@@ -1,4 +1,6 @@
 // The picture of the room, and the dragging that's done in it.
+import ./checklist
+import ./pictures/goals { Goal }
 import ./pictures/handles { Handle, HandleBoard }
 import ./pictures/loose { LooseThing }
 import ./pictures/man { Man }
@@ -60,6 +62,9 @@ pub view Stage() {
       <HandleBoard/>
       <Man watching={play.scene.arm.fingertip()}/>
       for thing in play.scene.things key thing.kind { <LooseThing thing={thing}/> }
+      if not play.shown.is_done(checklist.chosen) {
+        <Goal job={checklist.chosen} share={play.shown.share_of(checklist.chosen)}/>
+      }
       for cord in Cord.all {
         <Handle
           cord={cord}

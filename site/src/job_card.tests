@@ -1,0 +1,49 @@
+import test_tabs { css, wait }
+import ./helpers { lift_lamp, open_room, place_of, steer }
+import ./rules/plane { point }
+
+with test_tabs
+
+test "following the first hint scratches the itch, and Next job moves on in a tidy room" {
+  set_time_limit(120s)
+
+  tab = open_room()
+  expect tab.is_visible("0 of 6 done") and tab.count(css(".itch")) == 1
+  expect tab.attribute(css("progress"), "value") == "0"
+  tab.type("Pull the red cord", "10")
+  for i in 0..14 {
+    steer(tab, 385, if i % 2 == 0 { 160.0 } else { 220.0 }, 600ms)
+  }
+
+  expect tab.is_visible("1 of 6 done") and tab.count(css(".itch")) == 0
+  expect tab.attribute(css("progress"), "value") == "100"
+
+  tab.click("Next job")
+  expect tab.texts(css("[role=tab][aria-selected=true]")) == ["The lamp"]
+  expect place_of(tab, ".carriage") == point(370, 200)
+
+  // The line is 130 above the middle of the lamp.
+  expect tab.attribute(css(".goal .mark"), "d") == "M155 388h150"
+}
+
+test "a job counts while another is chosen, counts once, and is remembered" {
+  set_time_limit(120s)
+
+  tab = open_room()
+  lift_lamp(tab)
+  tab.click("Tidy up")
+  lift_lamp(tab)
+  tab.reload()
+  expect tab.is_visible("1 of 6 done")
+  expect tab.texts(css("[role=tab]:has(.tick)")) == ["The lamp"]
+}
+
+test "the last job ends the list" {
+  tab = open_room()
+  tab.store(:local, "finished", `["itch","hug","tea","soap","hat","no such job"]`)
+  tab.click("The lamp")
+  expect tab.is_visible("5 of 6 done")
+  lift_lamp(tab)
+  expect tab.is_visible("6 of 6 done") and not tab.is_visible("Next job")
+  expect tab.has_text(css(".instructions"), "That's his whole list.")
+}
