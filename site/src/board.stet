@@ -9,7 +9,7 @@ import ./toolbar { Toolbar }
 import ./workshop
 
 pub view Board() {
-  <section class="board" aria-labelledby="board-title">
+  <section class="board" aria-labelledby="board-title" inert={play.demo is not none}>
     <header>
       <h2 id="board-title">"Threading"</h2>
       <Toolbar/>
@@ -21,7 +21,7 @@ pub view Board() {
           for index in 0..joint_count {
             <JointRow
               index={index}
-              spring={workshop.setup.springs[index]}
+              spring={play.shown_rig.springs[index]}
               angle={play.scene.arm.joints[index].angle}
               is_touching={play.scene.is_link_pressed(index)}
             />
@@ -38,7 +38,7 @@ pub view Board() {
           >
             {cord.label}<Icon name={icons.arrow_left_right}/>
           </button>
-          <Lacing cord={cord} path={workshop.setup.route(cord)}/>
+          <Lacing cord={cord} path={play.shown_rig.route(cord)}/>
         </div>
       }
     </div>

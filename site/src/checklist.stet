@@ -1,10 +1,14 @@
 // Which job the person is reading about, and which ones they have ever finished.
+import json { Json }
 import storage
 import ./rules/jobs { Job }
 
-live saved = storage.slot("finished", List<Text>())
+data Ticks { names: List<Text> = [] }
+Ticks is Json
 
-pub live finished = Job.all.filter(job => @saved.value.has(job.name))
+live saved = storage.slot("finished", Ticks {})
+
+pub live finished = Job.all.filter(job => @saved.value.names.has(job.name))
 
 pub var chosen = Job.itch
 
@@ -12,7 +16,7 @@ pub fn choose(job: Job) { @chosen = job }
 
 pub fn tick(job: Job) {
   if @finished.has(job) { return }
-  @saved.change(names => names.push(job.name))
+  @saved.change(it => it.names.push(job.name))
 }
 
 // The first job after the chosen one that's still to do.

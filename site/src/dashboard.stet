@@ -11,7 +11,7 @@ pub view Dashboard() {
     <div class="buttons">
       <button
         class="small"
-        disabled={play.controls.pulls.all(pull => pull == 0)}
+        disabled={play.shown_pulls.all(pull => pull == 0)}
         on.click={play.let_go()}
       >
         <Icon name={icons.hand}/>"Let go"
@@ -28,7 +28,7 @@ fn describe(tension: Tension) -> Text {
 }
 
 view CordSlider(cord: Cord) {
-  live percent: Int = play.controls.pulls[Int(cord)] / 10
+  live percent: Int = play.shown_pulls[Int(cord)] / 10
   live keys = keyboard.keys_of(cord)
 
   <div class="slider cord-{cord.name}">

@@ -53,14 +53,14 @@ pub fn laced(tab: BrowserTab, cord: Str) -> Text {
 }
 
 // Drags the carriage to a place, and waits for the arm to get there.
-pub fn steer(tab: BrowserTab, x: F64, y: F64, time: Duration) {
+pub fn move_arm(tab: BrowserTab, x: F64, y: F64, time: Duration) {
   drag_in(tab, "#room", place_of(tab, ".carriage"), point(x, y))
   wait(time)
 }
 
 pub fn lift_lamp(tab: BrowserTab) {
-  steer(tab, 290, 305, 2s)
+  move_arm(tab, 290, 305, 2s)
   tab.type("Pull the gold cord", "90")
   wait(2s)
-  steer(tab, 290, 100, 3s)
+  move_arm(tab, 290, 100, 3s)
 }

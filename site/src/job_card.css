@@ -8,6 +8,7 @@
 .jobs :global([role=tabpanel]) { margin: 0; padding: 0.3rem 0 0 }
 .instructions { display: flex; align-items: center; gap: 0.75rem; min-height: 2.7rem }
 .instructions p { flex: 1; margin: 0; line-height: 1.3 }
+.instructions button { min-width: 7.2rem }
 progress { flex: none; width: 5rem }
 
 @media (max-width: 48rem) {
@@ -16,5 +17,6 @@ progress { flex: none; width: 5rem }
   .top :global([role=tab]) { min-height: 2.1rem }
   .instructions { flex-wrap: wrap; gap: 0.3rem 0.75rem }
   .instructions p { flex-basis: 100%; min-height: 3.9em; font-size: 0.9rem }
-  progress { flex: 1 }
+  .instructions button { min-width: 7.2rem }
+progress { flex: 1 }
 }

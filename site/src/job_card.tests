@@ -1,5 +1,5 @@
 import test_tabs { css, wait }
-import ./helpers { lift_lamp, open_room, place_of, steer }
+import ./helpers { lift_lamp, open_room, place_of, move_arm }
 import ./rules/plane { point }
 
 with test_tabs
@@ -12,7 +12,7 @@ test "following the first hint scratches the itch, and Next job moves on in a ti
   expect tab.attribute(css("progress"), "value") == "0"
   tab.type("Pull the red cord", "10")
   for i in 0..14 {
-    steer(tab, 385, if i % 2 == 0 { 160.0 } else { 220.0 }, 600ms)
+    move_arm(tab, 385, if i % 2 == 0 { 160.0 } else { 220.0 }, 600ms)
   }
 
   expect tab.is_visible("1 of 6 done") and tab.count(css(".itch")) == 0
@@ -40,7 +40,7 @@ test "a job counts while another is chosen, counts once, and is remembered" {
 
 test "the last job ends the list" {
   tab = open_room()
-  tab.store(:local, "finished", `["itch","hug","tea","soap","hat","no such job"]`)
+  tab.store(:local, "finished", `{"names":["itch","hug","tea","soap","hat","no such job"]}`)
   tab.click("The lamp")
   expect tab.is_visible("5 of 6 done")
   lift_lamp(tab)

@@ -23,6 +23,9 @@ pub fn press(event: KeyEvent) {
   if is_arrow(key) or Cord.all.any(cord => key == keys_of(cord).0 or key == keys_of(cord).1) {
     event.prevent_default()
     @held.add(key)
+
+    // A tap may be over before the next frame, and should still do something.
+    if not event.repeat { apply_held(1.0 / 60.0) }
   }
 }
 
@@ -55,7 +58,6 @@ task follow_keys {
   run while not @held.is_empty()
 
   var last_frame = await Window.next_frame()
-  apply_held(1.0 / 60.0)
   loop {
     now = await Window.next_frame()
     apply_held(min(now - last_frame, 50.0) / 1000.0)

@@ -1,6 +1,7 @@
 // The room as it is now, what the person is doing to it, and the loop that keeps it moving.
-import ./rules/cords { full_pull }
 import ./checklist
+import ./rules/cords { full_pull }
+import ./rules/demos { Demo }
 import ./rules/game { Game }
 import ./rules/jobs { Job }
 import ./rules/joint { step_seconds }
@@ -10,9 +11,16 @@ import ./rules/room
 import ./rules/world { Controls }
 import ./workshop
 
-pub var shown = Game()
-pub live scene = @shown.scene
+var own_game = Game()
 pub var controls = Controls {}
+
+// A demonstration plays in a room of its own, while the person's waits as they left it.
+pub var demo: Demo? = none
+
+pub live shown: Game = @demo?.game else @own_game
+pub live scene = @shown.scene
+pub live shown_rig = @demo?.rig else workshop.setup
+pub live shown_pulls = if @demo is some(demo) { demo.game.scene.pulls } else { @controls.pulls }
 
 task keep_moving {
   var last_frame = await Window.next_frame()
@@ -24,28 +32,46 @@ task keep_moving {
     seconds_owed += min(now - last_frame, 50.0) / 1000.0
     last_frame = now
     while seconds_owed >= step_seconds {
-      step()
+      if @demo is none { step_own_game() } else { step_demo() }
       seconds_owed -= step_seconds
     }
   }
 }
 
-fn step() {
-  unfinished = Job.all.filter(job => not @shown.is_done(job))
-  @shown.step(workshop.setup, @controls)
+fn step_own_game() {
+  unfinished = Job.all.filter(job => not @own_game.is_done(job))
+  @own_game.step(workshop.setup, @controls)
   for job in unfinished {
-    if @shown.is_done(job) { checklist.tick(job) }
+    if @own_game.is_done(job) { checklist.tick(job) }
   }
 }
 
+fn step_demo() {
+  if edit @demo is some(playing) { playing.step() }
+  if @demo?.is_over == true { stop_demo() }
+}
+
+pub fn start_demo(job: Job) { @demo = Demo(job) }
+pub fn stop_demo() { @demo = none }
+
 // A handle stays where it's left, so that one hand can work all three.
-pub fn pull(cord: Cord, amount: Int) { @controls.pulls[Int(cord)] = amount.clamp(0, full_pull) }
+pub fn pull(cord: Cord, amount: Int) {
+  stop_demo()
+  @controls.pulls[Int(cord)] = amount.clamp(0, full_pull)
+}
 
-pub fn steer(target: Point) { @controls.carriage = room.within_reach(target) }
+pub fn steer(target: Point) {
+  stop_demo()
+  @controls.carriage = room.within_reach(target)
+}
 
-pub fn let_go() { @controls.pulls = [0; rig.cord_count] }
+pub fn let_go() {
+  stop_demo()
+  @controls.pulls = [0; rig.cord_count]
+}
 
 pub fn tidy_up() {
-  @shown = Game()
+  stop_demo()
+  @own_game = Game()
   @controls = Controls {}
 }

@@ -10,7 +10,6 @@ import ./play
 import ./rules/plane { Point, point }
 import ./rules/rig { Cord }
 import ./rules/room
-import ./workshop
 
 // What a pointer has hold of, and how far that was from the pointer when it was pressed.
 type Hold = handle(cord: Cord, offset: F64) | carriage(offset: Point)
@@ -22,6 +21,7 @@ fn position(event: PointerEvent) -> Point { point(event.x, event.y) * (room.widt
 
 fn press(event: PointerEvent) {
   if event.button != 0 { return }
+  play.stop_demo()
   at = position(event)
   if handles.cord_at(at.x) is some(cord) {
     // A press beside the handle brings it to the pointer.
@@ -73,7 +73,7 @@ pub view Stage() {
           carriage={play.scene.arm.carriage()}
         />
       }
-      <Scratcher scratcher={play.scene.arm} setup={workshop.setup}/>
+      <Scratcher scratcher={play.scene.arm} setup={play.shown_rig}/>
     </svg>
   </div>
 }

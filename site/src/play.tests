@@ -1,0 +1,56 @@
+import test_tabs { becomes_true, css, wait }
+import ./helpers { handle_heights, laced, open_room, place_of, move_arm }
+import ./rules/plane { point }
+
+with test_tabs
+
+test "Show me does the job, earns no tick, and gives the room back as it was" {
+  set_time_limit(120s)
+
+  tab = open_room()
+  tab.click("Flip the blue cord")
+  move_arm(tab, 350, 100, 2s)
+  tab.click("The hat")
+  tab.click("Show me")
+  wait(1s)
+  expect laced(tab, "red") == "rrrrrrrr"
+    and tab.has_text(css(".instructions"), "Swan neck pattern: Make a swan's neck")
+  expect becomes_true(10s, () => tab.attribute(css("progress"), "value") == "100")
+  expect place_of(tab, "[data-kind=hat]").y < 230.0
+  expect tab.value("Pull the gold cord") == "85"
+
+  expect becomes_true(5s, () => tab.is_visible("Show me"))
+  expect tab.is_visible("0 of 6 done") and tab.attribute(css("progress"), "value") == "0"
+  expect place_of(tab, ".carriage") == point(350, 100)
+    and place_of(tab, "[data-kind=hat]") == point(561, 360)
+  expect laced(tab, "red").size == 20 and laced(tab, "blue") == "rrrrrrrrrr"
+}
+
+test "any control stops a demonstration" {
+  tab = open_room()
+  tab.click("Show me")
+  wait(500ms)
+  expect tab.is_visible("Stop") and handle_heights(tab)[0] == 215.0
+  match each(0..7) {
+    0 => tab.click("Stop")
+    1 => tab.click("Tidy up")
+    2 => tab.click("Let go")
+    3 => tab.click("The tea")
+    4 => tab.type("Pull the blue cord", "5")
+    5 => tab.click(css("#room"))
+    else => tab.press("up")
+  }
+
+  wait(200ms)
+  expect tab.is_visible("Show me") and handle_heights(tab)[0] == 170.0
+}
+
+test "the room doesn't jump ahead after the tab has been hidden" {
+  tab = open_room()
+  tab.type("Pull the blue cord", "100")
+  tab.hide()
+  wait(1m)
+  tab.show()
+  wait(100ms)
+  expect 170.0 < handle_heights(tab)[2] < 260.0
+}
