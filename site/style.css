@@ -33,6 +33,7 @@ main {
 
 @media (max-width: 58rem) {
   main { grid-template-columns: minmax(0, 1fr); padding: 0.7rem }
+  .theater { display: contents }
   .masthead h1 { font-size: 1.35rem }
   .masthead p { font-size: 0.85rem }
 }

@@ -1,3 +1,14 @@
-.stage { overflow: hidden; border-radius: 12px; box-shadow: 0 0 0 3px var(--ink), 0 10px 30px #0003 }
+.stage { position: relative; overflow: clip; border-radius: 12px; box-shadow: 0 0 0 3px var(--ink), 0 10px 30px #0003 }
 svg { display: block; width: 100%; max-width: none; user-select: none; touch-action: none; cursor: grab }
 svg.held { cursor: grabbing }
+
+/* The bubble is too small to read on a phone, so there his words are a subtitle. Elsewhere they're for screen readers. */
+.speech { position: absolute; inset: auto 0 0; margin: 0; opacity: 0; pointer-events: none }
+
+/* A phone has no room for the handles, and uses the sliders. The room stays in sight while the board is scrolled to. */
+@media (max-width: 48rem) {
+  .stage { position: sticky; top: 4px; z-index: 1 }
+  svg { width: calc(100% * 1200 / 1010) }
+  svg :global(.bubble) { display: none }
+  .speech { position: static; min-height: 1.7rem; opacity: 1; background: #8a5d3f; color: #fffdf6; font: italic 0.85rem/1.4rem var(--font-heading); text-align: center }
+}

@@ -1,5 +1,6 @@
 // The picture of the room, and the dragging that's done in it.
 import ./checklist
+import ./pictures/bubble { Bubble }
 import ./pictures/goals { Goal }
 import ./pictures/handles { Handle, HandleBoard }
 import ./pictures/loose { LooseThing }
@@ -8,6 +9,7 @@ import ./pictures/scenery { Scenery }
 import ./pictures/scratcher { Scratcher }
 import ./play
 import ./rules/plane { Point, point }
+import ./rules/remarks
 import ./rules/rig { Cord }
 import ./rules/room
 
@@ -44,6 +46,9 @@ fn drag(event: PointerEvent) {
 
 fn release(event: PointerEvent) { _ = @holds.swap_remove(event.id) }
 
+live remark = play.shown.talk.current(checklist.chosen)
+live mood = @remark.map(remarks.mood_of) else :calm
+
 pub view Stage() {
   // It can take the focus, so that after a press in it the arrows move the carriage.
   <div class="stage" tabindex="0" role="group" aria-label="The room. The arrow keys move the arm.">
@@ -60,7 +65,8 @@ pub view Stage() {
     >
       <Scenery/>
       <HandleBoard/>
-      <Man watching={play.scene.arm.fingertip()}/>
+      <Man watching={play.scene.arm.fingertip()} mood={@mood}/>
+      if @remark is some(remark) { <Bubble remark={remark} key={remarks.words(remark).0}/> }
       for thing in play.scene.things key thing.kind { <LooseThing thing={thing}/> }
       if not play.shown.is_done(checklist.chosen) {
         <Goal job={checklist.chosen} share={play.shown.share_of(checklist.chosen)}/>
@@ -75,5 +81,8 @@ pub view Stage() {
       }
       <Scratcher scratcher={play.scene.arm} setup={play.shown_rig}/>
     </svg>
+    <p class="speech" role="status">
+      if @remark is some(remark) { "“{remarks.words(remark).0} {remarks.words(remark).1}”" }
+    </p>
   </div>
 }

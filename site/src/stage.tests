@@ -71,3 +71,15 @@ test "the arm can be made to lift the lamp" {
   wait(2s)
   expect place_of(tab, "[data-kind=lamp]").y < 370.0
 }
+
+test "he asks for the chosen job, remarks on an accident, and then goes quiet" {
+  tab = open_room()
+  expect tab.texts(css(".bubble text")) == ["I have a small itch.", "No hurry at all."]
+  tab.click("The hat")
+  expect tab.texts(css(".speech")) == ["“One really shouldn't wear a hat indoors.”"]
+
+  drag_in(tab, "#room", point(370, 200), point(780, 230))
+  expect test_tabs.becomes_true(5s, () => tab.has_text(css(".speech"), "It needed an outing."))
+  expect tab.attribute(css(".man"), "data-mood") == "startled"
+  expect test_tabs.becomes_true(10s, () => tab.count(css("g.bubble")) == 0)
+}

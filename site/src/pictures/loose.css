@@ -11,6 +11,6 @@
 .shine { fill: none; stroke: #fff; stroke-width: 4; opacity: 0.35 }
 .soap { fill: #f5a9c0 }
 .stamp { fill: #b85579; stroke: none; font: bold 14px var(--font-heading); text-anchor: middle }
-.bubble { fill: #fff9; stroke: #7fb4c9; stroke-width: 1.5 }
+.suds { fill: #fff9; stroke: #7fb4c9; stroke-width: 1.5 }
 .felt { fill: #453f4d }
 .band { fill: #a8483c; stroke-width: 2 }

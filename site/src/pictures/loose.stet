@@ -44,8 +44,8 @@ view Lamp() {
 view Soap() {
   <rect class="soap" x="-31" y="-17" width="62" height="34" rx="17"/>
   <text class="stamp" y="5">"SOAP"</text>
-  <circle class="bubble" cx="18" cy="-22" r="6"/>
-  <circle class="bubble" cx="28" cy="-31" r="3.5"/>
+  <circle class="suds" cx="18" cy="-22" r="6"/>
+  <circle class="suds" cx="28" cy="-31" r="3.5"/>
 }
 
 view Hat() {

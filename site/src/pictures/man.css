@@ -17,9 +17,18 @@
 .pupil { fill: var(--ink); stroke: none }
 .line { fill: none; stroke-width: 2.5 }
 .brow { fill: none; stroke: #8d8580; stroke-width: 5 }
+.mouth { fill: #8c2f39; stroke-width: 2 }
+.brow, .cheek { transition: translate 0.15s, opacity 0.4s }
+[data-mood=startled] .brow { translate: 0 -6px }
+[data-mood=blissful] .cheek { opacity: 1 }
 
 @media (prefers-reduced-motion: no-preference) {
   .eye { transform-origin: 591px 410px; animation: blink 5s infinite }
+  [data-mood=blissful] .foot { transform-origin: 634px 697px; animation: tap 0.16s infinite alternate }
+}
+
+@keyframes tap {
+  to { rotate: -12deg }
 }
 
 @keyframes blink {

@@ -1,23 +1,26 @@
 // Mr. Plumley, drawn over the capsules that the arm meets (rules/room.stet).
 import ../rules/plane { Point, limited, point }
+import ../rules/remarks { Mood }
 
 const eye = point(591, 410)
 
 // His eye follows the point that he's `watching`.
-pub view Man(watching: Point) {
-  <g class="man">
+pub view Man(watching: Point, mood: Mood) {
+  <g class="man" data-mood={mood.name}>
     <Legs/>
     <Cardigan/>
     <Head/>
-    <Face watching={watching}/>
+    <Face watching={watching} mood={mood}/>
   </g>
 }
 
 view Legs() {
   <path class="sock" d="M629 660h26v26h-26z"/>
   <path class="trousers" d="M520 578H634a26 26 0 0 1 26 26l1 62h-39l-1-36H520z"/>
-  <path class="slipper" d="M628 699q-4-20 8-21q14 6 26-2q26-2 28 14q0 9-10 9z"/>
-  <circle class="pompom" cx="668" cy="677" r="6"/>
+  <g class="foot">
+    <path class="slipper" d="M628 699q-4-20 8-21q14 6 26-2q26-2 28 14q0 9-10 9z"/>
+    <circle class="pompom" cx="668" cy="677" r="6"/>
+  </g>
 }
 
 view Cardigan() {
@@ -44,12 +47,24 @@ view Head() {
   <path class="bow" d="M578 470l-11-8v18zl14-9 1 18z"/>
 }
 
-view Face(watching: Point) {
+view Face(watching: Point, mood: Mood) {
   live pupil = eye + limited(watching - eye, 4.0)
 
   <circle class="cheek" cx="574" cy="434" r="10"/>
   <circle class="lens" cx={eye.x} cy={eye.y} r="12"/>
-  <g class="eye"><circle class="pupil" cx={@pupil.x} cy={@pupil.y} r="3.6"/></g>
+  if mood == :blissful {
+    <path class="line" d="M584 412q7-9 14 0"/>
+    <path class="mouth" d="M589 450q9 17 19-2z"/>
+  } else {
+    <g class="eye">
+      <circle
+        class="pupil"
+        cx={@pupil.x}
+        cy={@pupil.y}
+        r={if mood == :startled { 2.2 } else { 3.6 }}
+      />
+    </g>
+  }
   <path class="line" d="M579 409l-28 5"/>
   <path class="brow" d="M581 392q10-5 20 0"/>
   <path class="nose" d="M607 414q20-6 21 10q-1 13-20 11"/>

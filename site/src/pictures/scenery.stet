@@ -64,7 +64,7 @@ view Patent() {
 }
 
 view Motto() {
-  <g transform="translate(565 190)">
+  <g transform="translate(560 180)">
     <path class="string" d="M-44-34L0-62 44-34"/>
     <rect class="frame" x="-78" y="-36" width="156" height="72" rx="4"/>
     <text class="caption" y="-4">"Patience"</text>

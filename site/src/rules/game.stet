@@ -1,9 +1,14 @@
 // A room, and how the jobs in it are going.
 import ./jobs { Job, job_count }
+import ./remarks { Talk }
 import ./rig { Rig }
 import ./world { Controls, World }
 
-pub type Game { pub readonly scene: World = World(), shares: [F64; job_count] = [0.0; job_count] }
+pub type Game {
+  pub readonly scene: World = World(),
+  pub readonly talk: Talk = Talk(),
+  shares: [F64; job_count] = [0.0; job_count],
+}
 
 pub fn Game.new() -> Game { Game {} }
 
@@ -14,6 +19,10 @@ pub fn Game.is_done(self, job: Job) -> Bool { @share_of(job) >= 1.0 }
 pub fn Game.step(edit self, rig: Rig, controls: Controls) {
   @scene.step(rig, controls)
   for job in Job.all {
+    was_done = @is_done(job)
     @shares[Int(job)] = jobs.advanced(job, @share_of(job), @scene)
+    if @is_done(job) and not was_done { @talk.say(:thanking(job)) }
   }
+
+  @talk.step(@scene, @share_of(:itch))
 }
