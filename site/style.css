@@ -11,6 +11,10 @@
 
 html { background: var(--page) }
 
+h2 { font-family: var(--font-heading) }
+button.small:not(.ghost) { background: #ecdcb2 }
+button.small:not(.ghost):hover:enabled { background: #e2cf9c }
+
 .cord-red { --cord: #f0483e; --cord-text: #b3261e }
 .cord-gold { --cord: #ffd02e; --cord-text: #7d5a00 }
 .cord-blue { --cord: #3fa9f5; --cord-text: #1563a5 }
@@ -30,6 +34,19 @@ main {
 .masthead h1 { margin: 0; font-size: 1.75rem; color: var(--ink) }
 .masthead p { margin: 0; font: italic 1rem var(--font-heading); color: var(--muted-foreground) }
 .theater { display: grid; gap: 0.7rem; grid-template-columns: minmax(0, 1fr) }
+
+.explanation {
+  grid-column: 1 / -1;
+  display: grid;
+  grid-template-columns: repeat(auto-fit, minmax(14rem, 1fr));
+  gap: 1rem 2rem;
+  margin-top: 1.2rem;
+  padding-top: 1.2rem;
+  border-top: 1px solid #d9c697;
+}
+
+.explanation h2 { margin: 0 0 0.25rem; font-size: 1rem }
+.explanation p { margin: 0; color: #5f5343 }
 
 @media (max-width: 58rem) {
   main { grid-template-columns: minmax(0, 1fr); padding: 0.7rem }

@@ -7,14 +7,50 @@ import ./keyboard
 import ./stage { Stage }
 
 view Page() {
+  var shows_forces = false
+
   <main class="light" on.keydown={keyboard.press(event)} on.keyup={keyboard.release(event)}>
     <header class="masthead">
       <h1>"The Overeager Back Scratcher"</h1>
       <p>"Twenty springy joints, three cords, no motors and one remarkably patient man."</p>
     </header>
-    <div class="theater"><JobCard/><Stage/><Dashboard/></div>
+    <div class="theater">
+      <JobCard/>
+      <Stage shows_forces={@shows_forces}/>
+      <Dashboard shows_forces={edit @shows_forces}/>
+    </div>
     <Board/>
+    <Explanation/>
     <toasts.ToastList/>
     <tooltips.Tooltips/>
   </main>
+}
+
+view Explanation() {
+  <footer class="explanation">
+    <section>
+      <h2>"Working it"</h2>
+      <p>
+        "Pull a handle or a slider, and it stays where you leave it. Drag anywhere in the room to move the arm. On a keyboard, A, S and D pull, Q, W and E pay out, and the arrows move."
+      </p>
+    </section>
+    <section>
+      <h2>"Cords follow their guides"</h2>
+      <p>
+        "A cord bends each joint toward the side that it's threaded on. It does nothing through a middle guide, and nothing below its knot."
+      </p>
+    </section>
+    <section>
+      <h2>"The pull goes where it can"</h2>
+      <p>
+        "The softest joints bend most. Block one with a shoulder or a pin, and the cord that it would have taken up bends the others instead."
+      </p>
+    </section>
+    <section>
+      <h2>"Nothing is glued"</h2>
+      <p>
+        "Only contact and friction hold a thing up. Turn on Forces to see each push, inside the wedge that friction allows. The soap's wedges are very thin."
+      </p>
+    </section>
+  </footer>
 }

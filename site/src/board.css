@@ -1,6 +1,6 @@
 .board { display: grid; gap: 0.4rem; padding: 0.6rem 0.6rem 0.7rem; border-radius: 12px; background: #f4e9cd; box-shadow: 0 0 0 1px #d9c697 }
 header { display: flex; align-items: center; gap: 0.1rem }
-h2 { margin: 0 auto 0 0.2rem; font-size: 1.15rem }
+h2 { margin: 0 auto 0 0.2rem; font-size: 1.05rem }
 p { margin: 0 0.2rem; font-size: 0.78rem; line-height: 1.35; color: #5f5343 }
 .keys { display: none }
 .board:has(:global([role=slider]):focus-visible) .keys { display: block }

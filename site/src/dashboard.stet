@@ -5,10 +5,11 @@ import ./play
 import ./rules/cords { Tension, max_tension }
 import ./rules/rig { Cord }
 
-pub view Dashboard() {
+pub view Dashboard(edit shows_forces: Bool) {
   <div class="dashboard">
     for cord in Cord.all { <CordSlider cord={cord}/> }
     <div class="buttons">
+      <label><input type="checkbox" role="switch" checked={edit @shows_forces}/>"Forces"</label>
       <button
         class="small"
         disabled={play.shown_pulls.all(pull => pull == 0)}

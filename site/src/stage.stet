@@ -1,6 +1,7 @@
 // The picture of the room, and the dragging that's done in it.
 import ./checklist
 import ./pictures/bubble { Bubble }
+import ./pictures/forces { Forces }
 import ./pictures/goals { Goal }
 import ./pictures/handles { Handle, HandleBoard }
 import ./pictures/loose { LooseThing }
@@ -49,7 +50,7 @@ fn release(event: PointerEvent) { _ = @holds.swap_remove(event.id) }
 live remark = play.shown.talk.current(checklist.chosen)
 live mood = @remark.map(remarks.mood_of) else :calm
 
-pub view Stage() {
+pub view Stage(shows_forces: Bool) {
   // It can take the focus, so that after a press in it the arrows move the carriage.
   <div class="stage" tabindex="0" role="group" aria-label="The room. The arrow keys move the arm.">
     <svg
@@ -80,6 +81,7 @@ pub view Stage() {
         />
       }
       <Scratcher scratcher={play.scene.arm} setup={play.shown_rig}/>
+      if shows_forces { <Forces scene={play.scene}/> }
     </svg>
     <p class="speech" role="status">
       if @remark is some(remark) { "“{remarks.words(remark).0} {remarks.words(remark).1}”" }

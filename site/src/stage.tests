@@ -83,3 +83,17 @@ test "he asks for the chosen job, remarks on an accident, and then goes quiet" {
   expect tab.attribute(css(".man"), "data-mood") == "startled"
   expect test_tabs.becomes_true(10s, () => tab.count(css("g.bubble")) == 0)
 }
+
+test "Forces shows the pushes on a hanging lamp, which carry all of its weight" {
+  set_time_limit(120s)
+
+  tab = open_room()
+  tab.click("Forces")
+  expect tab.count(css(".wedge")) == 0
+  helpers.lift_lamp(tab)
+  wait(3s)
+  expect tab.texts(css(".load text")) == ["Carrying 100% of it"]
+  expect tab.count(css(".wedge")) >= 2
+  tab.click("Forces")
+  expect tab.count(css(".wedge")) == 0
+}
