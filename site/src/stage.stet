@@ -67,7 +67,13 @@ pub view Stage(shows_forces: Bool) {
       <Scenery/>
       <HandleBoard/>
       <Man watching={play.scene.arm.fingertip()} mood={@mood}/>
-      if @remark is some(remark) { <Bubble remark={remark} key={remarks.words(remark).0}/> }
+      if @remark is some(remark) {
+        <Bubble
+          remark={remark}
+          is_behind={play.scene.arm.carriage().x > 620.0}
+          key={remarks.words(remark).0}
+        />
+      }
       for thing in play.scene.things key thing.kind { <LooseThing thing={thing}/> }
       if not play.shown.is_done(checklist.chosen) {
         <Goal job={checklist.chosen} share={play.shown.share_of(checklist.chosen)}/>

@@ -1,6 +1,6 @@
 // The mark in the room that shows where a job has to be done.
-import ../rules/jobs { Job, itch_spot, sip_spot }
-import ../rules/plane { Point }
+import ../rules/jobs { Job }
+import ../rules/plane { Zone }
 import ../rules/room
 
 pub view Goal(job: Job, share: F64) {
@@ -20,25 +20,26 @@ pub view Goal(job: Job, share: F64) {
         d="M{home.x - 68.0} {y - 10.0}l8-9 8 9M{home.x + 52.0} {y - 10.0}l8-9 8 9"
       />
     } else if job == :tea {
-      <Ring center={sip_spot} radius={jobs.sip_radius} share={share}/>
+      <Ring zone={room.within_sipping} share={share}/>
     } else if job == :itch {
-      <Ring center={itch_spot} radius={jobs.itch_radius} share={share}/>
-      <g transform="translate({itch_spot.x} {itch_spot.y})">
-        <path class="itch" d="M-24-16l7 1-1 7 8 2M-28 10l6-5 3 6 7-5M-6-28l5 5-5 5 6 6"/>
+      <Ring zone={room.itch} share={share}/>
+      <g transform="translate({room.itch.center.x} {room.itch.center.y})">
+        <path class="itch" d="M-12-10l-5-7-6 2-5-8M-14 3l-8-3-3 6-9-3M-3-18l-1-8-7-1-1-8"/>
       </g>
     } else {
-      <path class="mark" d="M488 436Q420 520 432 590Q446 652 510 656"/>
+      <Ring zone={room.crown} share={share}/>
+      <Ring zone={room.shoulder} share={share}/>
     }
   </g>
 }
 
-view Ring(center: Point, radius: F64, share: F64) {
-  <circle class="mark" cx={center.x} cy={center.y} r={radius}/>
+view Ring(zone: Zone, share: F64) {
+  <circle class="mark" cx={zone.center.x} cy={zone.center.y} r={zone.radius}/>
   <circle
     class="filled"
-    cx={center.x}
-    cy={center.y}
-    r={radius}
+    cx={zone.center.x}
+    cy={zone.center.y}
+    r={zone.radius}
     pathLength="1"
     stroke-dasharray="{share.to_fixed(2)} 2"
   />

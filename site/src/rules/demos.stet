@@ -15,7 +15,6 @@ fn move(caption: Str, x: F64, y: F64, pulls: Pulls, seconds: F64) -> Move {
 }
 
 pub table pattern_for(job: Job) -> Pattern {
-  :hug => :bear_hug
   :hat => :swan_neck
   else => :standard
 }
@@ -35,14 +34,13 @@ fn moves_for(job: Job) -> List<Move> {
       move("Lift.", 290, 110, [0, 900, 0], 4.5),
     ]
     :hug => [
-      move("Lower the arm over his shoulder.", 440, 150, [0, 0, 0], 1.0),
-      move("Lower the arm over his shoulder.", 500, 150, [0, 0, 0], 1.0),
-      move("Lower the arm over his shoulder.", 500, 305, [0, 0, 0], 1.5),
+      move("Drag the arm across his head.", 680, 230, [0, 0, 0], 2.0),
+      move("Lower it.", 680, 305, [0, 0, 0], 1.5),
       move(
-        "Pull red. The stiff fingers leave more of the pull for the rest.",
-        500,
+        "Pull red a little. His head blocks the upper joints, so the rest curl.",
+        680,
         305,
-        [500, 0, 0],
+        [140, 0, 0],
         5.0,
       ),
     ]

@@ -1,6 +1,6 @@
 // The things that Mr. Plumley would like done, and how near each is to being finished.
 import ./joint { step_seconds }
-import ./plane { point }
+import ./room
 import ./senses { height_of, is_aloft }
 import ./things { Kind }
 import ./world { World }
@@ -8,7 +8,7 @@ import ./world { World }
 pub table Job | title: Str | hint: Str {
   itch        | "The itch" | "Pull red a little, until the fingers reach his itch. Then drag the arm up and down."
   lamp        | "The lamp" | "Hang the arm low, just right of the lamp. Pull gold hard, and lift the lamp above the line."
-  hug         | "The hug"  | "Drape the arm over his shoulder and pull red, until nine links lie against him. Stiff fingers help."
+  hug         | "The hug"  | "Drag the arm low across his head, and pull red a little, until the hand rests on his shoulder. Never mind the hat."
   tea         | "The tea"  | "Curl up to get past him. Hang the arm right of the cup, pull gold, and bring the cup to the ring."
   soap        | "The soap" | "Soap has almost no friction, so a pinch won't hold it. Get underneath, and lift it above the line."
   hat         | "The hat"  | "Lift his hat above the line. You'll have to come from above, so try the Swan neck pattern."
@@ -16,16 +16,10 @@ pub table Job | title: Str | hint: Str {
 
 pub const job_count = 6
 
-pub const itch_spot = point(464, 512)
-pub const itch_radius = 45.0
-pub const sip_spot = point(675, 440)
-pub const sip_radius = 50.0
-
 // A lifted thing's center has to be this far above its usual place.
 pub const lift_height = 130.0
 
 const scratch_length = 260.0
-const hugging_links = 9
 const hold_seconds = 1.5
 
 pub table lifted_in(job: Job) -> Kind? {
@@ -42,9 +36,8 @@ fn is_posed(job: Job, scene: World) -> Bool {
   }
 
   match job {
-    :hug => senses.links_on_man(scene) >= hugging_links
-    :tea =>
-      is_aloft(scene, :teacup) and (scene.thing(:teacup).center - sip_spot).length() < sip_radius
+    :hug => senses.is_arm_on(scene, room.crown) and senses.is_hand_on(scene, room.shoulder)
+    :tea => is_aloft(scene, :teacup) and room.within_sipping.has(scene.thing(:teacup).center)
     else => false
   }
 }
@@ -62,7 +55,7 @@ pub fn advanced(job: Job, share: F64, scene: World) -> F64 {
 
   if share >= 1.0 { return 1.0 }
   gain = if job == :itch {
-    senses.scratching(scene, itch_spot, itch_radius) / scratch_length
+    senses.scratching(scene, room.itch) / scratch_length
   } else if is_posed(job, scene) {
     step_seconds / hold_seconds
   } else {

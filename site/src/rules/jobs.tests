@@ -1,5 +1,5 @@
 import ./game { Game }
-import ./plane { Point }
+import ./plane { Point, point }
 import ./rig { Pulls }
 import ./world { Controls }
 
@@ -41,7 +41,7 @@ test "fingers that only rest on the itch don't scratch it" {
   hold(edit playing, point(385, 190), [100, 0, 0], 720)
   arrived = playing.share_of(:itch)
   hold(edit playing, point(385, 190), [100, 0, 0], 1200)
-  expect senses.links_on_man(playing.scene) > 0
+  expect senses.is_hand_on(playing.scene, room.itch)
   expect playing.share_of(:itch).is_near(arrived, 0.01)
 }
 
@@ -51,7 +51,8 @@ test "scratching the wrong place doesn't count" {
     hold(edit playing, point(400, if i % 2 == 0 { 305.0 } else { 270.0 }), [60, 0, 0], 120)
   }
 
-  expect senses.links_on_man(playing.scene) > 0 and playing.share_of(:itch) < 0.05
+  expect playing.scene.contacts.any(it => it.body == :link(19) and it.other == :man)
+    and playing.share_of(:itch) < 0.05
 }
 
 test "a thing that's brushed while it's on its stand isn't aloft" {

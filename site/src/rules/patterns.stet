@@ -9,7 +9,7 @@ pub table Pattern | label: Str      | notes: Str {
   serpent         | "Serpent"       | "rrrllllllrrrrrrlllll-lmmrrrrrrllllllrrrrr-llrrrrllllrrrrllllrr"
   question_mark   | "Question mark" | "llllllrrrrrrrrrrrrrr-rrrrrrllllllllllllll-mmmmmmmmmmmmmmrrrrrr"
   elbows          | "Three elbows"  | "rrrr-mmmmmmmllll-mmmmmmmmmmmmmrrrr"
-  bear_hug        | "Bear hug"      | "rrrrrrrrrrrrrrrrrrrr-mmmmmmmmmmllllllllll-llllllllll-oooooooooooooohhhhhh"
+  stiff_fingers   | "Stiff fingers" | "rrrrrrrrrrrrrrrrrrrr-mmmmmmmmmmllllllllll-llllllllll-oooooooooooooohhhhhh"
   swan_neck       | "Swan neck"     | "rrrrrrrr-mmmmmmmmmlllllllllll-llllllllll"
   rusty           | "Rusty middle"  | "rrrrrrrrrrrrrrrrrrrr-llllllllllllllllllll-llllllllll-oooooppppppppoosssss"
 }

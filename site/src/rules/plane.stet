@@ -13,6 +13,11 @@ pub fn limited(vector: Point, length: F64) -> Point {
   if vector.length() <= length { vector } else { vector * (length / vector.length()) }
 }
 
+// A round area in which something is to happen.
+pub data Zone { center: Point, radius: F64 }
+
+pub fn Zone.has(self, at: Point) -> Bool { (at - @center).length() <= @radius }
+
 // Everything within `radius` of a line. Every solid in the room is made of these.
 pub data Capsule { from: Point, to: Point, radius: F64 }
 

@@ -15,7 +15,7 @@ pub type Remark =
   | lifted(Kind)
   | scratched
   | prodded
-  | hugged
+  | leaned_on
 
 // The two lines of his speech bubble.
 pub table words(remark: Remark) -> (Str, Str) {
@@ -41,7 +41,7 @@ pub table words(remark: Remark) -> (Str, Str) {
   :lifted(:hat)     => ("I feel a", "slight draft.")
   :scratched        => ("Ooh. Yes.", "Just there.")
   :prodded          => ("That is my face.", "An easy mistake.")
-  :hugged           => ("How very", "forward of it.")
+  :leaned_on        => ("Do make yourself", "comfortable.")
 }
 
 pub table mood_of(remark: Remark) -> Mood {
@@ -90,19 +90,7 @@ fn noticed(scene: World, itch_share: F64) -> List<Remark> {
   }
 
   if 0.2 < itch_share < 1.0 { remarks.push(:scratched) }
-  if senses.links_on_man(scene) >= 6 { remarks.push(:hugged) }
-  if is_face_touched(scene) { remarks.push(:prodded) }
+  if senses.is_arm_on(scene, room.crown) { remarks.push(:leaned_on) }
+  if senses.is_arm_on(scene, room.face) { remarks.push(:prodded) }
   remarks
-}
-
-fn is_face_touched(scene: World) -> Bool {
-  face = room.head.to
-  scene.contacts.any(it => {
-    at = it.touch.point
-    it.body is :link(_)
-      and it.other == :man
-      and it.is_pressed()
-      and at.x > face.x + 20.0
-      and at.y < face.y + 40.0
-  })
 }

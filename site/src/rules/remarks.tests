@@ -13,7 +13,9 @@ fn commentary(job: Job) -> List<Remark> {
 
 expect commentary(:itch) == [:asking(:itch), :scratched, :thanking(:itch)]
 expect commentary(:lamp) == [:asking(:lamp), :lifted(:lamp), :thanking(:lamp)]
-expect commentary(:hug) == [:asking(:hug), :hugged, :thanking(:hug)]
+
+// The hand slides over the itch on its way to his shoulder.
+expect commentary(:hug) == [:asking(:hug), :leaned_on, :dropped(:hat), :scratched, :thanking(:hug)]
 
 test "every line fits in his bubble" (remark: Remark) {
   expect words(remark).0.size <= 24 and words(remark).1.size <= 24

@@ -1,5 +1,5 @@
 // Where everything that doesn't move is.
-import ./plane { Capsule, Point, capsule, disc, point }
+import ./plane { Capsule, Point, Zone, capsule, disc, point }
 import ./things { Kind }
 
 pub const width = 1200.0
@@ -17,14 +17,20 @@ pub fn within_reach(target: Point) -> Point {
 }
 
 // He sits on a stool, facing right.
-pub const head = capsule(550, 420, 572, 420, 42)
-pub const torso = capsule(526, 518, 516, 568, 62)
+const head = capsule(550, 420, 572, 420, 42)
+const torso = capsule(526, 518, 516, 568, 62)
 const nose = disc(616, 424, 12)
 const forearm = capsule(550, 568, 628, 566, 15)
 const thigh = capsule(540, 604, 634, 604, 26)
 const shin = capsule(640, 610, 642, 680, 19)
 const slipper = capsule(642, 688, 678, 688, 12)
 pub const man: List<Capsule> = [head, torso, nose, forearm, thigh, shin, slipper]
+
+pub const crown = Zone { center: point(550, 378), radius: 40.0 }
+pub const face = Zone { center: point(622, 420), radius: 34.0 }
+pub const shoulder = Zone { center: point(478, 480), radius: 45.0 }
+pub const itch = Zone { center: point(464, 512), radius: 45.0 }
+pub const within_sipping = Zone { center: point(675, 440), radius: 50.0 }
 
 // The floor and the two walls are so thick that nothing can be forced through them.
 pub const bounds: List<Capsule> = [

@@ -1,10 +1,9 @@
 // What's happening in the room, worked out from its contacts.
 import ./arm { first_finger }
-import ./contacts
+import ./contacts { Contact }
 import ./joint { step_seconds }
-import ./plane { Point }
+import ./plane { Zone }
 import ./room
-import ./route { joint_count }
 import ./things { Kind }
 import ./world { World }
 
@@ -33,25 +32,31 @@ pub fn height_of(scene: World, kind: Kind) -> F64 {
   room.home_of(kind).y - scene.thing(kind).center.y
 }
 
-// How many links lie against the man, or very nearly.
-pub fn links_on_man(scene: World) -> Int {
-  var is_near = [false; joint_count]
-  for contact in scene.contacts {
-    if contact.body is :link(link) and contact.other == :man { is_near[link] = true }
-  }
-
-  is_near.count(it => it)
+// Whether a contact is a link, from `first_link` down, pressing on the man inside a zone.
+fn presses_in(contact: Contact, zone: Zone, first_link: Int) -> Bool {
+  :link(link) = contact.body else return false
+  link >= first_link
+    and contact.other == :man
+    and contact.is_pressed()
+    and zone.has(contact.touch.point)
 }
 
-// How far the fingers slid over the man in the last step, within `radius` of a spot.
-pub fn scratching(scene: World, spot: Point, radius: F64) -> F64 {
+pub fn is_arm_on(scene: World, zone: Zone) -> Bool {
+  scene.contacts.any(it => presses_in(it, zone, 0))
+}
+
+pub fn is_hand_on(scene: World, zone: Zone) -> Bool {
+  scene.contacts.any(it => presses_in(it, zone, first_finger))
+}
+
+// How far the fingers slid over the man in the last step, inside a zone.
+pub fn scratching(scene: World, zone: Zone) -> F64 {
   var fastest = 0.0
   for contact in scene.contacts {
-    :link(link) = contact.body else continue
-    touch = contact.touch
-    if link < first_finger or contact.other != :man or not contact.is_pressed() { continue }
-    if (touch.point - spot).length() > radius { continue }
-    fastest = max(fastest, scene.arm.velocity_at(link, touch.point).cross(touch.normal).abs())
+    if contact.body is :link(link) and presses_in(contact, zone, first_finger) {
+      velocity = scene.arm.velocity_at(link, contact.touch.point)
+      fastest = max(fastest, velocity.cross(contact.touch.normal).abs())
+    }
   }
 
   fastest * step_seconds
