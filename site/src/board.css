@@ -2,6 +2,7 @@
 header { display: flex; align-items: center; gap: 0.1rem }
 h2 { margin: 0 auto 0 0.2rem; font-size: 1.05rem }
 p { margin: 0 0.2rem; font-size: 0.78rem; line-height: 1.35; color: #5f5343 }
+label { margin: 0 0.2rem; font-size: 0.85rem }
 .keys { display: none }
 .board:has(:global([role=slider]):focus-visible) .keys { display: block }
 

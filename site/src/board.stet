@@ -14,6 +14,15 @@ pub view Board() {
       <h2 id="board-title">"Threading"</h2>
       <Toolbar/>
     </header>
+    <label>
+      <input
+        type="checkbox"
+        role="switch"
+        checked={play.is_writhing}
+        on.change={play.set_writhing(checked)}
+      />
+      "Writhe while I thread"
+    </label>
     <div class="sheet">
       <div>
         <div class="heading joints-heading"><span>"Spring"</span><span>"Bend"</span></div>

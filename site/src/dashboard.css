@@ -1,11 +1,15 @@
 .dashboard { display: grid; grid-template-columns: repeat(3, minmax(0, 1fr)) auto; gap: 0.6rem 1.25rem; align-items: center }
-.slider { display: flex; flex-wrap: wrap; align-items: center; gap: 0 0.4rem; font-size: 0.85rem }
+.slider { container-type: inline-size; display: flex; flex-wrap: wrap; align-items: center; gap: 0 0.4rem; font-size: 0.85rem }
 .slider b { color: var(--cord-text) }
 .slider input { flex: 1 0 100%; width: 100%; min-width: 0; margin: 0; accent-color: var(--cord-text); --primary: var(--cord-text); --primary-text: var(--cord-text); --ring: var(--cord-text) }
 .keys { display: flex; gap: 2px }
 .tension { margin-left: auto; color: var(--muted-foreground); font-variant-numeric: tabular-nums; white-space: nowrap }
 .buttons { display: flex; align-items: center; gap: 0.4rem }
 .buttons label { margin-right: 0.3rem; font-size: 0.85rem }
+
+@container (max-width: 9.2rem) {
+  .keys { display: none }
+}
 
 @media (max-width: 48rem) {
   .dashboard { grid-template-columns: minmax(0, 1fr); gap: 0.3rem }

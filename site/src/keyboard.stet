@@ -50,7 +50,7 @@ fn apply_held(seconds: F64) {
   for cord in Cord.all {
     (tighten, loosen) = keys_of(cord)
     change = (axis(tighten, loosen) * pull_rate * seconds).round().to_int_clamped(-1000, 1000)
-    play.pull(cord, play.controls.pulls[Int(cord)] + change)
+    if change != 0 { play.pull(cord, play.controls.pulls[Int(cord)] + change) }
   }
 }
 

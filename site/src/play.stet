@@ -9,10 +9,15 @@ import ./rules/plane { Point }
 import ./rules/rig { Cord }
 import ./rules/room
 import ./rules/world { Controls }
+import ./rules/writhing
 import ./workshop
 
 var own_game = Game()
 pub var controls = Controls {}
+
+// How long the handles have been working themselves, if they are.
+var writhed_seconds: F64? = none
+pub live is_writhing = @writhed_seconds is not none
 
 // A demonstration plays in a room of its own, while the person's waits as they left it.
 pub var demo: Demo? = none
@@ -39,6 +44,11 @@ task keep_moving {
 }
 
 fn step_own_game() {
+  if @writhed_seconds is some(seconds) {
+    @controls.pulls = writhing.pulls_at(seconds)
+    @writhed_seconds = seconds + step_seconds
+  }
+
   unfinished = Job.all.filter(job => not @own_game.is_done(job))
   @own_game.step(workshop.setup, @controls)
   for job in unfinished {
@@ -54,9 +64,14 @@ fn step_demo() {
 pub fn start_demo(job: Job) { @demo = Demo(job) }
 pub fn stop_demo() { @demo = none }
 
+pub fn set_writhing(is_on: Bool) {
+  @writhed_seconds = if is_on { 0.0 } else { none }
+}
+
 // A handle stays where it's left, so that one hand can work all three.
 pub fn pull(cord: Cord, amount: Int) {
   stop_demo()
+  set_writhing(false)
   @controls.pulls[Int(cord)] = amount.clamp(0, full_pull)
 }
 
@@ -67,11 +82,12 @@ pub fn steer(target: Point) {
 
 pub fn let_go() {
   stop_demo()
+  set_writhing(false)
   @controls.pulls = [0; rig.cord_count]
 }
 
 pub fn tidy_up() {
-  stop_demo()
+  let_go()
   @own_game = Game()
   @controls = Controls {}
 }

@@ -54,3 +54,17 @@ test "the room doesn't jump ahead after the tab has been hidden" {
   wait(100ms)
   expect 170.0 < handle_heights(tab)[2] < 260.0
 }
+
+test "writhing goes on through rethreading and steering, until a handle is taken" {
+  tab = open_room()
+  tab.click("Writhe while I thread")
+  wait(1s)
+  tab.click("Flip the gold cord")
+  tab.press("up")
+  wait(1050ms)
+  expect handle_heights(tab)[1].is_near(485.0, 2.0) and tab.is_checked("Writhe while I thread")
+
+  tab.type("Pull the gold cord", "20")
+  wait(2s)
+  expect handle_heights(tab)[1] == 260.0 and not tab.is_checked("Writhe while I thread")
+}
