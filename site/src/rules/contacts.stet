@@ -128,6 +128,10 @@ pub fn Contact.is_pressed(self) -> Bool { @touch.push.pressure > 0.0 }
 
 // All that presses on one thing, as that thing feels it.
 pub fn touches_on(thing: Int, all: [Contact]) -> List<Touch> {
+  claim if all.all(it => it.body != :thing(thing) and it.other != :thing(thing)) {
+    result.is_empty()
+  }
+
   var touches = List<Touch>()
   for contact in all {
     if not contact.is_pressed() { continue }

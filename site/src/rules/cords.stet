@@ -22,6 +22,9 @@ pub type Tension = Int where 0 <= it <= max_tension
 pub type Bends = [i32; joint_count]
 
 pub fn drawn_in(route: Route, pull: Pull) -> Int {
+  claim result * full_pull
+    == pull * full_bend * range_list(0, joint_count).count(joint => route.turn_at(joint) != 0)
+
   var length = 0
   for joint in 0..joint_count {
     if route.turn_at(joint) != 0 { length += pull * (full_bend / full_pull) }
@@ -31,6 +34,8 @@ pub fn drawn_in(route: Route, pull: Pull) -> Int {
 }
 
 pub fn taken_up(route: Route, bends: Bends) -> Int {
+  claim result == range_list(0, joint_count).sum(joint => route.turn_at(joint) * Int(bends[joint]))
+
   var length = 0
   for joint in 0..joint_count { length += route.turn_at(joint) * Int(bends[joint]) }
   length
@@ -39,6 +44,8 @@ pub fn taken_up(route: Route, bends: Bends) -> Int {
 // A handle slips at a tension that rises with its pull. So one that's let go pays out freely when
 // the other cords bend the arm away from it.
 pub fn slipping_tension(pull: Pull) -> Tension {
+  claim if pull * 3 >= full_pull { result == max_tension }
+
   min(pull * 3 * (max_tension / full_pull), max_tension)
 }
 

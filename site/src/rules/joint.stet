@@ -17,7 +17,8 @@ pub data Build { stiffness: F64, damping: F64, give: F64 }
 
 // The arm tapers, so its joints get softer and lighter toward the fingers.
 pub fn Build.of(index: JointIndex, spring: Spring) -> Build {
-  claim if spring == :pinned { result.give == 0.0 }
+  claim if spring == :pinned { result.give == 0.0 } else { 1e-5 <= result.give <= 1.0 }
+  claim 0.0 <= result.stiffness <= 1e7 and 0.0 <= result.damping <= 1e6
 
   height = 1.0 - F64(index) / F64(joint_count - 1)
   stiffness = 400_000.0 + 800_000.0 * height * height
@@ -34,12 +35,24 @@ pub fn Joint.swing(edit self, build: Build, twist: F64) {
   claim identical(@angle, old @angle)
   claim if build.give == 0.0 { @spin == 0.0 }
 
+  // A straight, still joint starts to turn the way that it's twisted, and only if it's twisted.
+  spec is_ordinary =
+    0.0 <= build.stiffness <= 1e7 and 0.0 <= build.damping <= 1e6 and 1e-5 <= build.give <= 1.0
+  claim if is_ordinary and old @angle == 0.0 and old @spin == 0.0 {
+    (if twist == 0.0 { @spin == 0.0 })
+      and (if 1.0 <= twist <= 1e9 { @spin > 0.0 })
+      and (if -1e9 <= twist <= -1.0 { @spin < 0.0 })
+  }
+
   if build.give == 0.0 {
     @spin = 0.0
     return
   }
 
   past_stop = @angle - @angle.clamp(-max_angle, max_angle)
+
+  // The stop is padded, or a cord that's rethreaded while it's taut would slam the joint past it.
+  if past_stop * @spin > 0.0 { @spin *= 0.5 }
   resistance = build.stiffness * @angle + stop_stiffness * past_stop + build.damping * @spin
   @spin += (twist - resistance) * build.give * step_seconds
 }

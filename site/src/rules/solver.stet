@@ -59,14 +59,19 @@ fn falling(thing: Thing) -> Trial {
   }
 }
 
+// Surfaces that are apart may close the gap, and no more. A fingertip that whips along a curve can
+// dig in further at each step, so a deep overlap is undone faster than a shallow one.
+fn least_parting(gap: F64) -> F64 {
+  if gap > 0.0 { return -gap / step_seconds }
+  -gap * parting_rate * (-gap).clamp(1.0, 4.0)
+}
+
 fn adjust(edit scratcher: Arm, edit trials: List<Trial>, edit contact: Contact, give: Give) {
   normal = contact.touch.normal
   (pressure, rub) = (contact.touch.push.pressure, contact.touch.push.rub)
 
-  // Surfaces that are apart may close the gap, and no more.
-  rate = if contact.gap > 0.0 { 1.0 / step_seconds } else { parting_rate }
   parting = relative_velocity(scratcher, trials, contact).dot(normal)
-  shortfall = -contact.gap * rate - parting - softness * pressure
+  shortfall = least_parting(contact.gap) - parting - softness * pressure
   if pressure == 0.0 and shortfall <= 0.0 { return }
   set_push(
     edit scratcher,

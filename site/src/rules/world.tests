@@ -1,7 +1,7 @@
 import ./cords { max_tension }
-import ./plane { point }
+import ./plane { Capsule, point }
 import ./rig { standard }
-import ./route { Route }
+import ./route { Route, joint_count }
 
 fn run(edit world: World, setup: Rig, controls: Controls, seconds: F64) {
   for _ in 0..(seconds * 240.0).to_int_clamped() { world.step(setup, controls) }
@@ -69,14 +69,13 @@ fn expect_sound(world: World) {
   }
 }
 
-test "however it's threaded and flung about, nothing sinks in, snaps or leaves the room" (
-  setup: Rig,
-  flings: [Fling; 3],
+test "however it's rethreaded and flung about, nothing sinks in, snaps or leaves the room" (
+  flings: [(Rig, Fling); 3],
 ) {
   set_time_limit(120s)
 
   var world = World()
-  for fling in flings {
+  for (setup, fling) in flings {
     for _ in 0..240 {
       world.step(setup, fling.controls())
       expect_sound(world)
@@ -97,5 +96,71 @@ test "an arm that snaps free at speed doesn't sink into what it hits" {
 
     world.step(setup, fling.controls())
     expect_sound(world)
+  }
+}
+
+// This looks only at the things' shapes and speeds, and not at the forces that the solver reports.
+fn is_clear_of_everything(world: World, thing: Thing) -> Bool {
+  var others =
+    room.man + room.stands + room.bounds + List.filled_by(joint_count, link => world.arm.link(link))
+  others.push(plane.disc(world.arm.carriage().x, world.arm.carriage().y, contacts.carriage_radius))
+  for other in world.things {
+    if other.kind != thing.kind { others.extend(other.shape()) }
+  }
+
+  thing.shape().all(part => others.all(other => distance_between(part, other) > 3.0))
+}
+
+fn distance_between(a: Capsule, b: Capsule) -> F64 {
+  ends = [
+    a.from - b.nearest(a.from),
+    a.to - b.nearest(a.to),
+    b.from - a.nearest(b.from),
+    b.to - a.nearest(b.to),
+  ]
+  (ends.map(it => it.length()).min() else 0.0) - a.radius - b.radius
+}
+
+test "a thing that's clear of everything before and after a step was in free fall" {
+  var world = after_hooking_lamp(900), falls = 0
+  for _ in 0..480 {
+    before = copy world
+    world.step(standard, Controls { carriage: point(600, 100) })
+    for kind in Kind.all {
+      if is_clear_of_everything(before, before.thing(kind))
+          and is_clear_of_everything(world, world.thing(kind)) {
+        expect (world.thing(kind).velocity.y - before.thing(kind).velocity.y).is_near(5.0, 1e-6)
+        falls += 1
+      }
+    }
+  }
+
+  expect falls > 50
+}
+
+test "flipping three taut cords at once doesn't slam a joint past its stop" {
+  path = Route.along(:left, 0, each(0, 9, 19))
+  var world = World()
+  for setup in [Rig { routes: [path; 3] }, Rig { routes: [path.mirrored(); 3] }] {
+    for _ in 0..300 {
+      world.step(setup, Controls { pulls: [1000; 3] })
+      expect_sound(world)
+    }
+  }
+}
+
+test "a fingertip that's whipped across the lamp doesn't dig into it" {
+  short = Route.along(:left, 0, 0)
+  whip = Rig { routes: [Route.along(:right, 0, 6), short, Route.along(:right, 0, 1)] }
+  var world = World()
+  for (setup, fling) in [
+    (Rig { routes: [short; 3] }, Fling { x: 102, y: 0, pulls: [0, 0, 0] }),
+    (Rig { routes: [short; 3] }, Fling { x: 207, y: 0, pulls: [0, 0, 5] }),
+    (whip, Fling { x: 0, y: 0, pulls: [96, 0, 3] }),
+  ] {
+    for _ in 0..240 {
+      world.step(setup, fling.controls())
+      expect_sound(world)
+    }
   }
 }
