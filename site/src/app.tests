@@ -32,3 +32,12 @@ test "random use doesn't break the page" {
   tab.set_frame_rate(10)
   tab.run_random_steps(60)
 }
+
+test "on a phone the room stays in sight of the board, and never fills the screen" {
+  tab = open_tab("/")
+  tab.resize(390, 800)
+  tab.click("Spring 20: plain")
+  expect tab.bounding_box(css(".stage")).y >= 0.0
+  tab.resize(740, 360)
+  expect tab.bounding_box(css(".stage")).height < 330.0
+}

@@ -5,10 +5,19 @@ svg.held { cursor: grabbing }
 /* The bubble is too small to read on a phone, so there his words are a subtitle. Elsewhere they're for screen readers. */
 .speech { position: absolute; inset: auto 0 0; margin: 0; opacity: 0; pointer-events: none }
 
-/* A phone has no room for the handles, and uses the sliders. The room stays in sight while the board is scrolled to. */
+/* A phone has no room for the handles, and uses the sliders. */
 @media (max-width: 48rem) {
-  .stage { position: sticky; top: 4px; z-index: 1 }
   svg { width: calc(100% * 1200 / 1010) }
   svg :global(.bubble) { display: none }
   .speech { position: static; min-height: 1.7rem; opacity: 1; background: #8a5d3f; color: #fffdf6; font: italic 0.85rem/1.4rem var(--font-heading); text-align: center }
+}
+
+/* A finger in the room doesn't scroll the page, so the room must never fill the screen. */
+@media (max-width: 58rem) {
+  .stage { justify-self: center; width: min(100%, 110dvh) }
+}
+
+/* The room stays in sight while the board is scrolled to. */
+@media (max-width: 48rem) and (max-aspect-ratio: 2/3) {
+  .stage { position: sticky; top: 4px; z-index: 1 }
 }

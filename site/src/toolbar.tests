@@ -48,3 +48,14 @@ test "a change to a linked threading outlasts a reload" {
 test "a damaged link opens the standard threading" {
   expect laced(open_room(address: "/?rig=ll-zz"), "blue") == "llllllllll"
 }
+
+test "typing a pattern's name in the menu doesn't pull a cord" {
+  tab = open_room()
+  tab.click("Patterns")
+  for _ in 0..3 { tab.press("s") }
+  expect tab.value("Pull the gold cord") == "0"
+  tab.press("escape")
+  tab.press("s")
+  tab.press("s")
+  expect tab.value("Pull the gold cord") == "1"
+}
