@@ -33,6 +33,8 @@ pub fn place_of(tab: BrowserTab, selector: Str) -> Point {
   point(x, y)
 }
 
+pub fn degrees_of(tab: BrowserTab, selector: Str) -> F64 { numbers(tab, selector, "transform")[2] }
+
 pub fn points_of(tab: BrowserTab, selector: Str) -> List<Point> {
   all = numbers(tab, selector, "points")
   List.filled_by(all.size / 2, i => point(all[2 * i], all[2 * i + 1]))

@@ -18,6 +18,7 @@ test "Show me does the job, earns no tick, and gives the room back as it was" {
   expect becomes_true(10s, () => tab.attribute(css("progress"), "value") == "100")
   expect place_of(tab, "[data-kind=hat]").y < 230.0
   expect tab.value("Pull the gold cord") == "85"
+  expect tab.attribute(css("section.board"), "inert") is not none
 
   expect becomes_true(5s, () => tab.is_visible("Show me"))
   expect tab.is_visible("0 of 6 done") and tab.attribute(css("progress"), "value") == "0"

@@ -94,6 +94,18 @@ test "Forces shows the pushes on a hanging lamp, which carry all of its weight" 
   wait(3s)
   expect tab.texts(css(".load text")) == ["Carrying 100% of it"]
   expect tab.count(css(".wedge")) >= 2
+
+  // The lamp leans left in the hook, and the last push is the fingers', which points into it.
+  expect -80.0 < helpers.degrees_of(tab, "[data-kind=lamp]") < -15.0
+  [start, end] = points_of(tab, ".push:last-of-type") else panic("a push has two ends")
+  expect (end - start).dot(place_of(tab, "[data-kind=lamp]") - start) > 0.0
   tab.click("Forces")
   expect tab.count(css(".wedge")) == 0
+}
+
+test "a cord is redrawn on the arm when it's rethreaded" {
+  tab = open_room()
+  tab.click("Flip the blue cord")
+  expect points_of(tab, ".threaded.cord-blue polyline").map(it => it.x > 374.0)
+    == List.filled(10, true)
 }

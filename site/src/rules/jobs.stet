@@ -53,6 +53,8 @@ pub fn advanced(job: Job, share: F64, scene: World) -> F64 {
     result <= share
   }
 
+  claim if job == :tea and 0.0 <= share < 1.0 and not is_aloft(scene, :teacup) { result <= share }
+
   if share >= 1.0 { return 1.0 }
   gain = if job == :itch {
     senses.scratching(scene, room.itch) / scratch_length

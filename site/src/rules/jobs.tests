@@ -60,3 +60,13 @@ test "a thing that's brushed while it's on its stand isn't aloft" {
   hold(edit playing, point(370, 200), [0, 400, 0], 720)
   expect senses.is_gripped(playing.scene, :lamp) and not is_aloft(playing.scene, :lamp)
 }
+
+test "only the fingers scratch, though another link rubs the itch" {
+  var playing = Game()
+  hold(edit playing, point(440, 150), [0, 0, 0], 240)
+  hold(edit playing, point(490, 150), [0, 0, 0], 240)
+  hold(edit playing, point(490, 305), [0, 0, 0], 480)
+  before = playing.share_of(:itch)
+  for y in [270.0, 305.0] { hold(edit playing, point(490, y), [0, 0, 0], 240) }
+  expect senses.is_arm_on(playing.scene, room.itch) and playing.share_of(:itch) == before
+}
