@@ -1,7 +1,8 @@
 import ./cords { max_tension }
-import ./plane { Capsule, point }
+import ./plane { point }
 import ./rig { standard }
 import ./route { Route, joint_count }
+import ./ruler
 
 fn run(edit world: World, setup: Rig, controls: Controls, seconds: F64) {
   for _ in 0..(seconds * 240.0).to_int_clamped() { world.step(setup, controls) }
@@ -108,17 +109,7 @@ fn is_clear_of_everything(world: World, thing: Thing) -> Bool {
     if other.kind != thing.kind { others.extend(other.shape()) }
   }
 
-  thing.shape().all(part => others.all(other => distance_between(part, other) > 3.0))
-}
-
-fn distance_between(a: Capsule, b: Capsule) -> F64 {
-  ends = [
-    a.from - b.nearest(a.from),
-    a.to - b.nearest(a.to),
-    b.from - a.nearest(b.from),
-    b.to - a.nearest(b.to),
-  ]
-  (ends.map(it => it.length()).min() else 0.0) - a.radius - b.radius
+  thing.shape().all(part => others.all(other => ruler.clearance(part, other) > 3.0))
 }
 
 test "a thing that's clear of everything before and after a step was in free fall" {
@@ -163,4 +154,30 @@ test "a fingertip that's whipped across the lamp doesn't dig into it" {
       expect_sound(world)
     }
   }
+}
+
+test "a thing that's dropped on another is stopped by it" {
+  lower = each(Kind.all)
+  upper = each(Kind.all)
+  var world = World {
+    arm: Arm(room.carriage_home),
+    things: Kind.all.map(kind => {
+      if kind == lower {
+        Thing(kind, point(930, 655))
+      } else {
+        Thing(kind, if kind == upper { point(932, 450) } else { room.home_of(kind) })
+      }
+    }),
+  }
+
+  var have_met = false
+  for _ in 0..240 {
+    world.step(standard, Controls {})
+    for gap in ruler.gaps_under(0.5, world.arm, world.things) {
+      expect gap.width > -2.0
+      if gap.body is :thing(_) and gap.other is :thing(_) { have_met = true }
+    }
+  }
+
+  expect have_met == (upper != lower)
 }
