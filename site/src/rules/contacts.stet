@@ -126,6 +126,10 @@ fn add_if_near(
 
 pub fn Contact.is_pressed(self) -> Bool { @touch.push.pressure > 0.0 }
 
+// A whipping arm can cross a wide gap in one step, but it may swerve and never arrive. So a link
+// that's still beyond the margin is slowed by what's ahead of it, and doesn't yet press on that.
+pub fn Contact.is_early(self) -> Bool { @body is :link(_) and @gap > margin }
+
 // All that presses on one thing, as that thing feels it.
 pub fn touches_on(thing: Int, all: [Contact]) -> List<Touch> {
   claim if all.all(it => it.body != :thing(thing) and it.other != :thing(thing)) {

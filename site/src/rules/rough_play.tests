@@ -1,9 +1,10 @@
 // Plays with the whole room as roughly as a person can, and measures it after every step.
 import random
 import ./contacts { Body, Contact }
+import ./notation
 import ./patterns { Pattern }
 import ./plane { point }
-import ./rig { Rig, Spring }
+import ./rig { Pulls, Rig, Spring }
 import ./route { joint_count }
 import ./ruler { Gap }
 import ./world { Controls, World }
@@ -56,20 +57,52 @@ fn expect_contacts_to_match(gaps: [Gap], found: [Contact]) {
   }
 }
 
-fn expect_sound_play(bouts: [Bout]) {
-  var scene = World()
-  for bout in bouts {
-    for _ in 0..bout.steps {
-      scene.step(bout.setup, bout.controls)
-      gaps = ruler.gaps_under(3.1, scene.arm, scene.things)
-      for gap in gaps { expect gap.width > -6.0 }
-      expect_contacts_to_match(gaps, contacts.find(scene.arm, scene.things))
+// `gaps` are those from just before the step and just after it. Whether a thing was pushed is read
+// from its speed, as well as from the forces that the solver reports.
+fn expect_no_push_from_afar(before: World, after: World, gaps: [Gap]) {
+  for contact in after.contacts {
+    expect not (contact.is_pressed() and contact.body is :link(_))
+      or gaps.any(it => it.body == contact.body and it.other == contact.other)
+  }
+
+  for index, thing in after.things {
+    if gaps.all(it => it.body != :thing(index) and it.other != :thing(index)) {
+      was = before.things[index]
+      expect (thing.velocity - point(was.velocity.x * 0.996, was.velocity.y + 5.0)).length() < 1e-6
     }
   }
 }
 
-test "in rough play, the contacts are those that a ruler finds, and nothing sinks in" (seed: u32) {
+fn expect_sound_play(bouts: [Bout]) {
+  var scene = World(), earlier_gaps = ruler.gaps_under(3.1, scene.arm, scene.things)
+  for bout in bouts {
+    for _ in 0..bout.steps {
+      before = copy scene
+      scene.step(bout.setup, bout.controls)
+      gaps = ruler.gaps_under(3.1, scene.arm, scene.things)
+      for gap in gaps { expect gap.width > -6.0 }
+      expect_contacts_to_match(gaps, contacts.find(scene.arm, scene.things))
+      expect_no_push_from_afar(before, scene, earlier_gaps + gaps)
+      earlier_gaps = gaps
+    }
+  }
+}
+
+test "in rough play, solids push when they meet and not before, and nothing sinks in" (seed: u32) {
   set_time_limit(120s)
 
   expect_sound_play(random_bouts(seed, 4))
+}
+
+fn bout_of(setup: Rig, x: F64, y: F64, pulls: Pulls, steps: Int) -> Bout {
+  Bout { setup, controls: Controls { carriage: point(x, y), pulls }, steps }
+}
+
+test "a fingertip that whips toward the lamp and swerves doesn't push it" {
+  whip = notation.read("rrrllllrrrrrrrrrr-llllrllrrrrrr-rrrrlrrrrrrrrrrrllr-hshooohhpphpsssoppos")
+    else panic("it's misspelled")
+  expect_sound_play([
+    bout_of(rig.standard, 520, 271, [124, 606, 638], 127),
+    bout_of(whip, 930, 403, [817, 325, 139], 40),
+  ])
 }

@@ -62,6 +62,9 @@ fn falling(thing: Thing) -> Trial {
 // Surfaces that are apart may close the gap, and no more. A fingertip that whips along a curve can
 // dig in further at each step, so a deep overlap is undone faster than a shallow one.
 fn least_parting(gap: F64) -> F64 {
+  claim if 0.0 < gap <= 1e6 { (gap + result * step_seconds).abs() <= 1e-6 }
+  claim if -1e6 <= gap <= 0.0 { result >= 0.0 }
+
   if gap > 0.0 { return -gap / step_seconds }
   -gap * parting_rate * (-gap).clamp(1.0, 4.0)
 }
@@ -103,6 +106,7 @@ fn set_push(
   contact.touch.push = Push(contact.touch.push.friction, pressure, rub)
   impulse = (contact.touch.force() - before) * step_seconds
   shove(edit scratcher, edit trials, contact.body, contact.touch.point, impulse)
+  if contact.other is :thing(_) and contact.is_early() { return }
   shove(edit scratcher, edit trials, contact.other, contact.touch.point, -impulse)
 }
 

@@ -21,7 +21,11 @@ pub type World {
   pub readonly things: List<Thing>,
   pub readonly pulls: Pulls = [0; cord_count],
   pub readonly contacts: List<Contact> = [],
+  // The solver's last answer, which has the early contacts too.
+  solved: List<Contact> = [],
 }
+  // However fast a link is going, it touches nothing that was over 3 units away as the step began.
+  claim every contact in @contacts { not (contact.body is :link(_) and contact.gap > 3.0) }
 
 pub fn World.new() -> World {
   World {
@@ -42,8 +46,9 @@ pub fn World.step(edit self, rig: Rig, controls: Controls) {
   @arm.drive(rig, @pulls)
 
   var found = contacts.find(@arm, @things)
-  solver.solve(edit @arm, @things, edit found, @contacts)
-  @contacts = found
+  solver.solve(edit @arm, @things, edit found, @solved)
+  @contacts = found.filter(contact => not contact.is_early())
+  @solved = found
 
   @arm.move()
   for index in 0..@things.size {

@@ -29,6 +29,35 @@ test "a room that's left alone stays as it is, and its stands carry exactly what
   }
 }
 
+// Once a thing is still, each push on it comes from a surface that's really against it.
+fn expect_pressed_by_touch_alone(world: World, kind: Kind) {
+  thing = contacts.Body.thing(Int(kind))
+  touching = ruler.gaps_under(0.05, world.arm, world.things)
+  pressing =
+    world.contacts.filter(it => it.is_pressed() and (it.body == thing or it.other == thing))
+  expect not pressing.is_empty()
+  for contact in pressing {
+    expect contact.gap < 0.05
+    expect touching.any(it => it.body == contact.body and it.other == contact.other)
+  }
+}
+
+test "a thing that falls goes all the way to the floor, and rests on it" {
+  kind = each(Kind.all)
+  height = each(580.0, 601.0, 602.0, 603.0)
+  var world = World()
+  world.things[Int(kind)] = Thing(kind, point(930, height))
+  run(edit world, standard, Controls {}, 1.5)
+  expect_pressed_by_touch_alone(world, kind)
+}
+
+test "a lamp that hangs in the arm is touching every link that holds it" {
+  var world = after_hooking_lamp(900)
+  run(edit world, standard, Controls { carriage: point(290, 100), pulls: [0, 900, 0] }, 2.0)
+  expect height_of(world, :lamp) > 150.0
+  expect_pressed_by_touch_alone(world, :lamp)
+}
+
 test "a firm grip lifts the lamp, and letting go drops it" {
   var world = after_hooking_lamp(900)
   expect height_of(world, :lamp) > 150.0
@@ -159,16 +188,9 @@ test "a fingertip that's whipped across the lamp doesn't dig into it" {
 test "a thing that's dropped on another is stopped by it" {
   lower = each(Kind.all)
   upper = each(Kind.all)
-  var world = World {
-    arm: Arm(room.carriage_home),
-    things: Kind.all.map(kind => {
-      if kind == lower {
-        Thing(kind, point(930, 655))
-      } else {
-        Thing(kind, if kind == upper { point(932, 450) } else { room.home_of(kind) })
-      }
-    }),
-  }
+  var world = World()
+  world.things[Int(upper)] = Thing(upper, point(932, 450))
+  world.things[Int(lower)] = Thing(lower, point(930, 655))
 
   var have_met = false
   for _ in 0..240 {
