@@ -16,6 +16,9 @@ const carriage_force = 60_000.0
 const carriage_speed = 380.0
 const air_drag = 0.04
 
+// The furthest that bending may carry a point in one step. Only a whip comes near it.
+const max_sweep = 30.0
+
 pub type Arm {
   pub readonly joints: [Joint; joint_count] = [Joint {}; joint_count],
   pub readonly tensions: [Tension; cord_count] = [0; cord_count],
@@ -63,6 +66,20 @@ pub fn Arm.drive(edit self, rig: Rig, pulls: Pulls) {
 fn Arm.wind_twist(self, joint: JointIndex) -> F64 {
   reach = (@fingertip() - @points[joint]) * F64(joint_count - joint)
   reach.cross(@velocity * -air_drag)
+}
+
+// Contacts are solved as if each link went straight through a step. One that's whipped too far
+// around a curve would end up inside something, so this slows all the joints alike.
+pub fn Arm.rein_in(edit self) {
+  var link_spin = 0.0, sweep = 0.0
+  for joint in @joints {
+    link_spin += joint.spin
+    sweep += link_spin.abs() * link_length * step_seconds
+  }
+
+  if sweep > max_sweep {
+    for edit joint in @joints { joint.spin *= max_sweep / sweep }
+  }
 }
 
 pub fn Arm.steer(edit self, target: Point) {

@@ -89,7 +89,7 @@ fn expect_sound_play(bouts: [Bout]) {
 }
 
 test "in rough play, solids push when they meet and not before, and nothing sinks in" (seed: u32) {
-  set_time_limit(120s)
+  set_time_limit(240s)
 
   expect_sound_play(random_bouts(seed, 4))
 }
@@ -105,4 +105,17 @@ test "a fingertip that whips toward the lamp and swerves doesn't push it" {
     bout_of(rig.standard, 520, 271, [124, 606, 638], 127),
     bout_of(whip, 930, 403, [817, 325, 139], 40),
   ])
+}
+
+test "a lamp that's crushed between a coil and the floor isn't sunk into" {
+  expect_sound_play([
+    bout_of(rig.standard, 109, 418, [0, 369, 899], 166),
+    bout_of(Pattern.serpent.rig(), 795, 339, [0, 0, 0], 40),
+  ])
+}
+
+// These two plays were found in a search of 6,000.
+test "a fingertip that's cracked like a whip doesn't go into the floor or the man" {
+  (seed, count) = each((5178, 8), (2399, 12))
+  expect_sound_play(random_bouts(seed, count))
 }

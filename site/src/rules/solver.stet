@@ -10,7 +10,10 @@ import ./joint { step_seconds }
 import ./plane { Point, point }
 import ./things { Thing, gravity }
 
-const rounds = 12
+// The answer comes slowly when something is being crushed, so a deep overlap gets more rounds.
+const usual_rounds = 12
+const crushing_rounds = 72
+const deep_overlap = 2.0
 
 // Surfaces are slightly soft. They part at this many times their overlap each second, less
 // `softness` for each unit of pressure.
@@ -44,6 +47,7 @@ pub fn solve(edit scratcher: Arm, loose: [Thing], edit found: List<Contact>, ear
     }
   }
 
+  rounds = if found.any(it => it.gap < -deep_overlap) { crushing_rounds } else { usual_rounds }
   for _ in 0..rounds {
     for i, give in gives { adjust(edit scratcher, edit trials, edit found[i], give) }
   }

@@ -44,6 +44,7 @@ pub fn World.step(edit self, rig: Rig, controls: Controls) {
   for cord in 0..cord_count { @pulls[cord] = eased(@pulls[cord], controls.pulls[cord]) }
   @arm.steer(room.within_reach(controls.carriage))
   @arm.drive(rig, @pulls)
+  @arm.rein_in()
 
   var found = contacts.find(@arm, @things)
   solver.solve(edit @arm, @things, edit found, @solved)
