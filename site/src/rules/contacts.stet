@@ -17,6 +17,20 @@ pub type Body = link(JointIndex) | thing(Int) | man | stand | bounds
 // `touch` is as `body` feels it. The key names the same contact from one step to the next.
 pub data Contact { key: Int, body: Body, other: Body, gap: F64, touch: Touch }
 
+// If `body` is a loose thing, it's one of these, and `friction` is no more than its surface has.
+pub spec fn grips_within_surface(body: Body, friction: F64, loose: [Thing]) -> Bool {
+  if body is :thing(index) {
+    0 <= index < loose.size and friction <= loose[index].kind.friction
+  } else {
+    true
+  }
+}
+
+pub spec fn is_fair(contact: Contact, loose: [Thing]) -> Bool {
+  grips_within_surface(contact.body, contact.touch.push.friction, loose)
+    and grips_within_surface(contact.other, contact.touch.push.friction, loose)
+}
+
 // `travel` is how far it may move in this step, and `reach` how far from its center it may then be.
 data Solid {
   body: Body,
@@ -35,6 +49,8 @@ fn solid(body: Body, shape: Capsule, friction: Friction, speed: F64 = 0.0) -> So
 
 // The links come first, so a contact that involves the arm always has a link as its `body`.
 fn solids_of(scratcher: Arm, loose: [Thing]) -> List<Solid> {
+  claim every part in result { grips_within_surface(part.body, part.friction, loose) }
+
   housing = plane.disc(scratcher.carriage().x, scratcher.carriage().y, carriage_radius)
   var solids: List<Solid> = [solid(:link(0), housing, 0.2)]
   for link in 0..joint_count {
@@ -66,6 +82,8 @@ fn can_meet(body: Body, other: Body) -> Bool {
 }
 
 pub fn find(scratcher: Arm, loose: [Thing]) -> List<Contact> {
+  claim every contact in result { is_fair(contact, loose) }
+
   solids = solids_of(scratcher, loose)
   var found = List<Contact>()
   for i, first in solids {

@@ -1,4 +1,5 @@
 import ./plane { point }
+import ./things { Kind }
 
 const far_above = point(500, -1000)
 
@@ -21,4 +22,22 @@ test "soap on the floor rests on both its ends, with the soap's friction" {
 test "a stand holds a thing, and the arm passes in front of it" {
   expect find(Arm(far_above), [Thing(:teacup, room.home_of(:teacup))]).any(it => it.other == :stand)
   expect find(Arm(point(820, 250)), []).is_empty()
+}
+
+fn expect_friction(found: [Contact], friction: F64) {
+  expect not found.is_empty() and found.all(it => it.touch.push.friction == friction)
+}
+
+test "the arm grips each thing as well as that thing's surface allows" {
+  (kind, friction) = each((Kind.teacup, 0.8), (Kind.lamp, 0.7), (Kind.soap, 0.05), (Kind.hat, 0.9))
+  expect_friction(find(Arm(point(300, 70)), [Thing(kind, point(335, 300))]), friction)
+}
+
+test "of two surfaces, the more slippery sets the friction" {
+  hat = Thing(:hat, point(300, 300))
+  expect_friction(find(Arm(far_above), [hat, Thing(:soap, point(300, 245))]), 0.05)
+  expect_friction(find(Arm(far_above), [Thing(:soap, point(300, 245)), hat]), 0.05)
+  expect_friction(find(Arm(far_above), [Thing(:hat, point(300, 682))]), 0.5)
+  expect_friction(find(Arm(far_above), [Thing(:hat, room.home_of(:hat))]), 0.3)
+  expect_friction(find(Arm(point(560, -12)), []), 0.3)
 }

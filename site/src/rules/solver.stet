@@ -26,8 +26,24 @@ data Trial { center: Point, velocity: Point, spin: F64, give: F64, spin_give: F6
 // How much a contact's speed changes for each unit of pressure, and of rub.
 data Give { pressing: F64, rubbing: F64 }
 
+// Whether two lists have the same contacts, in the same places and with the same friction.
+spec fn differ_only_in_force(these: [Contact], those: [Contact]) -> Bool {
+  these.size == those.size and every i, contact in these { is_same_meeting(contact, those[i]) }
+}
+
+spec fn is_same_meeting(a: Contact, b: Contact) -> Bool {
+  a.body == b.body
+    and a.other == b.other
+    and identical(a.gap, b.gap)
+    and identical(a.touch.point, b.touch.point)
+    and identical(a.touch.normal, b.touch.normal)
+    and a.touch.push.friction == b.touch.push.friction
+}
+
 // Sets the push of each contact in `found`, and applies it to the arm. The things are left alone.
 pub fn solve(edit scratcher: Arm, loose: [Thing], edit found: List<Contact>, earlier: [Contact]) {
+  claim differ_only_in_force(found, old found)
+
   var trials = loose.map(falling)
   gives = found.map(contact => Give {
     pressing: give_along(scratcher, trials, contact, contact.touch.normal),

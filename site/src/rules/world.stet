@@ -17,13 +17,17 @@ pub data Controls { pulls: Pulls = [0; cord_count], carriage: Point = room.carri
 
 pub type World {
   pub readonly arm: Arm,
-  // There's one of each kind, in the kinds' order.
   pub readonly things: List<Thing>,
   pub readonly pulls: Pulls = [0; cord_count],
   pub readonly contacts: List<Contact> = [],
   // The solver's last answer, which has the early contacts too.
   solved: List<Contact> = [],
 }
+  // There's one thing of each kind, in the kinds' order.
+  claim @things.size == Kind.all.size
+  claim every index, thing in @things { Int(thing.kind) == index }
+  // Nothing grips a thing better than the thing's own surface allows.
+  claim every contact in @contacts { contacts.is_fair(contact, @things) }
   // However fast a link is going, it touches nothing that was over 3 units away as the step began.
   claim every contact in @contacts { not (contact.body is :link(_) and contact.gap > 3.0) }
 
@@ -34,7 +38,21 @@ pub fn World.new() -> World {
   }
 }
 
-pub fn World.thing(self, kind: Kind) -> Thing { @things[Int(kind)] }
+pub fn World.thing(self, kind: Kind) -> Thing {
+  claim result.kind == kind
+
+  @things[Int(kind)]
+}
+
+// Whatever touches the soap, it never rubs with more than a twentieth of its pressure.
+pub proof fn nothing_grips_the_soap(scene: World) {
+  spec soap = contacts.Body.thing(Int(Kind.soap))
+  claim every contact in scene.contacts {
+    if contact.body == soap or contact.other == soap {
+      contact.touch.push.rub.abs() <= 0.05 * contact.touch.push.pressure
+    }
+  }
+}
 
 pub fn World.is_link_pressed(self, link: JointIndex) -> Bool {
   @contacts.any(it => it.is_pressed() and (it.body == :link(link) or it.other == :link(link)))

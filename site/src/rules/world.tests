@@ -3,6 +3,7 @@ import ./plane { point }
 import ./rig { standard }
 import ./route { Route, joint_count }
 import ./ruler
+import ./senses
 
 fn run(edit world: World, setup: Rig, controls: Controls, seconds: F64) {
   for _ in 0..(seconds * 240.0).to_int_clamped() { world.step(setup, controls) }
@@ -67,6 +68,31 @@ test "a firm grip lifts the lamp, and letting go drops it" {
 
 test "a loose grip doesn't lift the lamp" {
   expect height_of(after_hooking_lamp(250), :lamp) < 20.0
+}
+
+// Curls up to get past the lamp, hangs the arm beside the soap, and pulls the gold cord.
+fn after_closing_on_soap(carriage: Point, pull: Pull) -> World {
+  var world = World()
+  run(edit world, standard, Controls { carriage: point(370, 70), pulls: [0, 900, 0] }, 1.2)
+  run(edit world, standard, Controls { carriage: point(130, 70), pulls: [0, 900, 0] }, 1.8)
+  run(edit world, standard, Controls { carriage: point(carriage.x, 70) }, 1.8)
+  run(edit world, standard, Controls { carriage }, 1.5)
+  for _ in 0..480 {
+    world.step(standard, Controls { carriage, pulls: [0, pull, 0] })
+    if senses.is_gripped(world, :soap) { return world }
+  }
+
+  panic("the hand missed the soap")
+}
+
+// The same pinches would lift the soap if it gripped as well as the hat does.
+test "a hard pinch drops the soap, and a scoop from below lifts it" {
+  (carriage, is_scoop) = each((point(139, 230), false), (point(130, 280), true))
+  pull = each(750, 900)
+  var world = after_closing_on_soap(carriage, pull)
+  run(edit world, standard, Controls { carriage, pulls: [0, pull, 0] }, 1.5)
+  run(edit world, standard, Controls { carriage: point(carriage.x, 70), pulls: [0, pull, 0] }, 2.5)
+  expect if is_scoop { height_of(world, :soap) > 150.0 } else { height_of(world, :soap) < 1.0 }
 }
 
 test "when the man blocks the upper joints, the lower ones bend further" {
