@@ -52,8 +52,23 @@ pub fn Arm.bends(self) -> Bends {
   bends
 }
 
+// A joint that's locked is still, and no shove can turn it.
+pub spec fn Arm.is_locked(self, joint: JointIndex) -> Bool {
+  @joints[joint].spin == 0.0 and @gives[joint] == 0.0
+}
+
+// Whether the arm has the shape that it had `before`, and the same joints are still locked.
+pub spec fn Arm.keeps_locks_of(self, before: Arm) -> Bool {
+  every i in 0..joint_count {
+    identical(@joints[i].angle, before.joints[i].angle) and (not before.is_locked(i) or @is_locked(i))
+  }
+}
+
 // Speeds the arm up by one step's worth of its cords, its springs and the air.
 pub fn Arm.drive(edit self, rig: Rig, pulls: Pulls) {
+  claim every i in 0..joint_count { identical(@joints[i].angle, old @joints[i].angle) }
+  claim every i in 0..joint_count { (rig.springs[i] == :pinned) == @is_locked(i) }
+
   @tensions = rig.tensions(pulls, @bends())
   for i in 0..joint_count {
     build = Build.of(i, rig.springs[i])
@@ -71,6 +86,8 @@ fn Arm.wind_twist(self, joint: JointIndex) -> F64 {
 // Contacts are solved as if each link went straight through a step. One that's whipped too far
 // around a curve would end up inside something, so this slows all the joints alike.
 pub fn Arm.rein_in(edit self) {
+  claim @keeps_locks_of(old self)
+
   var link_spin = 0.0, sweep = 0.0
   for joint in @joints {
     link_spin += joint.spin
@@ -117,9 +134,11 @@ pub fn Arm.velocity_at(self, link: JointIndex, at: Point) -> Point {
 // which is why they go on curling.
 pub fn Arm.shove(edit self, link: JointIndex, at: Point, impulse: Point) {
   claim every below in link + 1..joint_count { identical(@joints[below], old @joints[below]) }
+  claim @keeps_locks_of(old self)
 
   @velocity += impulse / carriage_mass
   for i in 0..=link {
+    if @gives[i] == 0.0 { continue }
     leverage = (at.x - @points[i].x) * impulse.y - (at.y - @points[i].y) * impulse.x
     @joints[i].spin += leverage * @gives[i]
   }

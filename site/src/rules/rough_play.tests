@@ -82,6 +82,10 @@ fn expect_sound_play(bouts: [Bout]) {
       gaps = ruler.gaps_under(3.1, scene.arm, scene.things)
       for gap in gaps { expect gap.width > -6.0 }
       expect_contacts_to_match(gaps, contacts.find(scene.arm, scene.things))
+      for i, joint in scene.arm.joints {
+        expect bout.setup.springs[i] != :pinned or joint.angle == before.arm.joints[i].angle
+      }
+
       expect_no_push_from_afar(before, scene, earlier_gaps + gaps)
       earlier_gaps = gaps
     }

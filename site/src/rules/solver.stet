@@ -43,6 +43,7 @@ spec fn is_same_meeting(a: Contact, b: Contact) -> Bool {
 // Sets the push of each contact in `found`, and applies it to the arm. The things are left alone.
 pub fn solve(edit scratcher: Arm, loose: [Thing], edit found: List<Contact>, earlier: [Contact]) {
   claim differ_only_in_force(found, old found)
+  claim scratcher.keeps_locks_of(old scratcher)
 
   var trials = loose.map(falling)
   gives = found.map(contact => Give {

@@ -5,7 +5,7 @@ import ./cords { Pull }
 import ./plane { Point }
 import ./rig { Pulls, Rig, cord_count }
 import ./room
-import ./route { JointIndex }
+import ./route { JointIndex, joint_count }
 import ./solver
 import ./things { Kind, Thing }
 
@@ -59,6 +59,13 @@ pub fn World.is_link_pressed(self, link: JointIndex) -> Bool {
 }
 
 pub fn World.step(edit self, rig: Rig, controls: Controls) {
+  // Nothing bends a pinned joint: not a cord, the air, the man or a thing.
+  claim every i in 0..joint_count {
+    if rig.springs[i] == :pinned and (old @arm.joints[i].angle).is_finite() {
+      @arm.joints[i].angle == old @arm.joints[i].angle
+    }
+  }
+
   for cord in 0..cord_count { @pulls[cord] = eased(@pulls[cord], controls.pulls[cord]) }
   @arm.steer(room.within_reach(controls.carriage))
   @arm.drive(rig, @pulls)

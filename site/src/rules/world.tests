@@ -108,6 +108,18 @@ test "when the man blocks the upper joints, the lower ones bend further" {
   expect blocked.arm.joints[17].angle < free.arm.joints[17].angle - 0.02
 }
 
+test "an arm that's pinned while it's bent keeps its shape as it's rammed into the man" {
+  var world = World()
+  run(edit world, standard, Controls { pulls: [0, 0, 60] }, 1.0)
+  angles = world.arm.joints.map(joint => joint.angle)
+  expect angles[0] > 0.01
+
+  pinned = Rig { ..standard, springs: [:pinned; joint_count] }
+  run(edit world, pinned, Controls { carriage: point(900, 200), pulls: [1000, 0, 0] }, 2.0)
+  expect world.contacts.any(it => it.body is :link(_) and it.other == :man and it.is_pressed())
+  expect world.arm.joints.map(joint => joint.angle) == angles
+}
+
 data Fling { x: u8, y: u8, pulls: [u8; 3] }
 
 fn Fling.controls(self) -> Controls {
