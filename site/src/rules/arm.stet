@@ -44,6 +44,10 @@ pub fn Arm.link(self, link: JointIndex) -> Capsule {
 }
 
 pub fn Arm.bends(self) -> Bends {
+  claim every i, joint in @joints {
+    if joint.angle.abs() <= 9.0 { (F64(result[i]) - joint.angle * 100_000.0).abs() <= 1.001 }
+  }
+
   var bends: Bends = [0; joint_count]
   for i, joint in @joints {
     bends[i] = i32((joint.angle * F64(ticks_per_radian)).to_int_clamped(-1_000_000, 1_000_000))
@@ -60,25 +64,70 @@ pub spec fn Arm.is_locked(self, joint: JointIndex) -> Bool {
 // Whether the arm has the shape that it had `before`, and the same joints are still locked.
 pub spec fn Arm.keeps_locks_of(self, before: Arm) -> Bool {
   every i in 0..joint_count {
-    identical(@joints[i].angle, before.joints[i].angle) and (not before.is_locked(i) or @is_locked(i))
+    identical(@joints[i].angle, before.joints[i].angle)
+      and (not before.is_locked(i) or @is_locked(i))
   }
+}
+
+// The carriage isn't moving, so the air does nothing, and the arm is somewhere sensible.
+pub spec fn Arm.is_parked(self) -> Bool {
+  @velocity.x == 0.0
+    and @velocity.y == 0.0
+    and every at in @points { at.x.abs() <= 1e6 and at.y.abs() <= 1e6 }
+}
+
+pub spec fn Arm.is_at_rest(self, joint: JointIndex) -> Bool {
+  @joints[joint].angle == 0.0 and @joints[joint].spin == 0.0
+}
+
+spec fn has_sign_of(spin: F64, twist: Int) -> Bool {
+  if twist > 0 { spin > 0.0 } else if twist < 0 { spin < 0.0 } else { spin == 0.0 }
 }
 
 // Speeds the arm up by one step's worth of its cords, its springs and the air.
 pub fn Arm.drive(edit self, rig: Rig, pulls: Pulls) {
   claim every i in 0..joint_count { identical(@joints[i].angle, old @joints[i].angle) }
   claim every i in 0..joint_count { (rig.springs[i] == :pinned) == @is_locked(i) }
+  claim @tensions == rig.tensions(pulls, old @bends())
+
+  // A straight, still joint starts to turn the way that the cords twist it, and only if they do.
+  claim every i in 0..joint_count {
+    if old @is_parked() and (old self).is_at_rest(i) and rig.springs[i] != :pinned {
+      has_sign_of(@joints[i].spin, rig.twist(@tensions, i))
+    }
+  }
 
   @tensions = rig.tensions(pulls, @bends())
   for i in 0..joint_count {
+    invariant every later in i..joint_count { identical(@joints[later], old @joints[later]) }
+    invariant every done in 0..i {
+      if old @is_parked() and (old self).is_at_rest(done) and rig.springs[done] != :pinned {
+        has_sign_of(@joints[done].spin, rig.twist(@tensions, done))
+      }
+    }
+
     build = Build.of(i, rig.springs[i])
     @gives[i] = build.give
-    @joints[i].swing(build, F64(rig.twist(@tensions, i)) + @wind_twist(i))
+    swing_joint(edit @joints[i], build, rig.twist(@tensions, i), @wind_twist(i))
   }
+}
+
+fn swing_joint(edit joint: Joint, build: Build, twist: Int, wind: F64) {
+  claim identical(joint.angle, old joint.angle)
+  claim if build.give == 0.0 { joint.spin == 0.0 }
+
+  spec is_calm = wind == 0.0 and old joint.angle == 0.0 and old joint.spin == 0.0
+  claim if is_calm and build.is_ordinary() and twist.abs() <= 100_000_000 {
+    has_sign_of(joint.spin, twist)
+  }
+
+  joint.swing(build, F64(twist) + wind)
 }
 
 // The air holds back the links below a joint as the carriage moves, which makes the arm trail.
 fn Arm.wind_twist(self, joint: JointIndex) -> F64 {
+  claim if @is_parked() { result == 0.0 }
+
   reach = (@fingertip() - @points[joint]) * F64(joint_count - joint)
   reach.cross(@velocity * -air_drag)
 }
@@ -87,6 +136,7 @@ fn Arm.wind_twist(self, joint: JointIndex) -> F64 {
 // around a curve would end up inside something, so this slows all the joints alike.
 pub fn Arm.rein_in(edit self) {
   claim @keeps_locks_of(old self)
+  claim every i in 0..joint_count { old @joints[i].spin != 0.0 or @joints[i].spin == 0.0 }
 
   var link_spin = 0.0, sweep = 0.0
   for joint in @joints {
@@ -100,12 +150,20 @@ pub fn Arm.rein_in(edit self) {
 }
 
 pub fn Arm.steer(edit self, target: Point) {
+  claim if old @is_parked() and target == old @carriage() { @is_parked() }
+
   wanted = limited((target - @carriage()) * 6.0, carriage_speed)
   force = limited((wanted - @velocity) * (carriage_mass * 30.0), carriage_force)
   @velocity += force * (step_seconds / carriage_mass)
 }
 
 pub fn Arm.move(edit self) {
+  claim every i in 0..joint_count {
+    if old @joints[i].spin == 0.0 and (old @joints[i].angle).is_finite() {
+      @joints[i].angle == old @joints[i].angle and @joints[i].spin == 0.0
+    }
+  }
+
   @points[0] += @velocity * step_seconds
   for edit joint in @joints { joint.angle += joint.spin * step_seconds }
   @place_links()

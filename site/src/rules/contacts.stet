@@ -142,6 +142,11 @@ fn add_if_near(
   found.push(Contact { key, body: first.body, other: second.body, gap, touch })
 }
 
+// Whether either side of a contact is the link that hangs from `joint`, or one below that.
+pub spec fn Contact.is_below(self, joint: JointIndex) -> Bool {
+  (@body is :link(link) and link >= joint) or (@other is :link(lower) and lower >= joint)
+}
+
 pub fn Contact.is_pressed(self) -> Bool { @touch.push.pressure > 0.0 }
 
 // A whipping arm can cross a wide gap in one step, but it may swerve and never arrive. So a link

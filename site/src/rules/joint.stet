@@ -15,6 +15,10 @@ pub data Joint { angle: F64 = 0.0, spin: F64 = 0.0 }
 // How a joint is made. Its `give` is how much spin it gains from a unit of impulse.
 pub data Build { stiffness: F64, damping: F64, give: F64 }
 
+pub spec fn Build.is_ordinary(self) -> Bool {
+  0.0 <= @stiffness <= 1e7 and 0.0 <= @damping <= 1e6 and 1e-5 <= @give <= 1.0
+}
+
 // The arm tapers, so its joints get softer and lighter toward the fingers.
 pub fn Build.of(index: JointIndex, spring: Spring) -> Build {
   claim if spring == :pinned { result.give == 0.0 } else { 1e-5 <= result.give <= 1.0 }
@@ -36,9 +40,7 @@ pub fn Joint.swing(edit self, build: Build, twist: F64) {
   claim if build.give == 0.0 { @spin == 0.0 }
 
   // A straight, still joint starts to turn the way that it's twisted, and only if it's twisted.
-  spec is_ordinary =
-    0.0 <= build.stiffness <= 1e7 and 0.0 <= build.damping <= 1e6 and 1e-5 <= build.give <= 1.0
-  claim if is_ordinary and old @angle == 0.0 and old @spin == 0.0 {
+  claim if build.is_ordinary() and old @angle == 0.0 and old @spin == 0.0 {
     (if twist == 0.0 { @spin == 0.0 })
       and (if 1.0 <= twist <= 1e9 { @spin > 0.0 })
       and (if -1e9 <= twist <= -1.0 { @spin < 0.0 })

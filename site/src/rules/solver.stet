@@ -8,6 +8,7 @@ import ./contacts { Body, Contact }
 import ./friction { Push }
 import ./joint { step_seconds }
 import ./plane { Point, point }
+import ./route { joint_count }
 import ./things { Thing, gravity }
 
 // The answer comes slowly when something is being crushed, so a deep overlap gets more rounds.
@@ -44,6 +45,11 @@ spec fn is_same_meeting(a: Contact, b: Contact) -> Bool {
 pub fn solve(edit scratcher: Arm, loose: [Thing], edit found: List<Contact>, earlier: [Contact]) {
   claim differ_only_in_force(found, old found)
   claim scratcher.keeps_locks_of(old scratcher)
+
+  // The joints below the last contact go on curling as if nothing were in the way.
+  claim every i in 0..joint_count {
+    found.any(it => it.is_below(i)) or identical(scratcher.joints[i], old scratcher.joints[i])
+  }
 
   var trials = loose.map(falling)
   gives = found.map(contact => Give {

@@ -66,6 +66,26 @@ pub fn World.step(edit self, rig: Rig, controls: Controls) {
     }
   }
 
+  // A straight joint stays straight unless a pulled cord passes beside it above that cord's anchor,
+  // the carriage moves, or the arm meets something below it.
+  spec is_parked =
+    old @arm.is_parked() and old @arm.carriage() == room.within_reach(controls.carriage)
+  claim every i in 0..joint_count {
+    is_pulled = any cord in 0..cord_count {
+      @pulls[cord] > 0 and i <= rig.routes[cord].anchor and rig.routes[cord].guides[i] != :middle
+    }
+
+    if is_parked and (old @arm).is_at_rest(i) and not is_pulled {
+      @solved.any(it => it.is_below(i)) or @arm.is_at_rest(i)
+    }
+  }
+
+  // Each cord is as tight as its own handle and the joints on its own route make it.
+  claim @arm.tensions == rig.tensions(@pulls, old @arm.bends())
+  claim every cord in 0..cord_count {
+    @pulls[cord] == eased(old @pulls[cord], controls.pulls[cord])
+  }
+
   for cord in 0..cord_count { @pulls[cord] = eased(@pulls[cord], controls.pulls[cord]) }
   @arm.steer(room.within_reach(controls.carriage))
   @arm.drive(rig, @pulls)
@@ -82,4 +102,12 @@ pub fn World.step(edit self, rig: Rig, controls: Controls) {
   }
 }
 
-fn eased(pull: Pull, wanted: Pull) -> Pull { wanted.clamp(pull - pull_speed, pull + pull_speed) }
+fn eased(pull: Pull, wanted: Pull) -> Pull {
+  claim if pull == wanted {
+    result == pull
+  } else {
+    (wanted - result).abs() < (wanted - pull).abs()
+  }
+
+  wanted.clamp(pull - pull_speed, pull + pull_speed)
+}
