@@ -147,17 +147,30 @@ pub spec fn Contact.is_below(self, joint: JointIndex) -> Bool {
   (@body is :link(link) and link >= joint) or (@other is :link(lower) and lower >= joint)
 }
 
-pub fn Contact.is_pressed(self) -> Bool { @touch.push.pressure > 0.0 }
+pub fn Contact.is_pressed(self) -> Bool {
+  claim result == (@touch.push.pressure != 0.0)
+
+  @touch.push.pressure > 0.0
+}
+
+pub spec fn Contact.presses_on(self, body: Body) -> Bool {
+  @is_pressed() and (@body == body or @other == body)
+}
 
 // A whipping arm can cross a wide gap in one step, but it may swerve and never arrive. So a link
 // that's still beyond the margin is slowed by what's ahead of it, and doesn't yet press on that.
 pub fn Contact.is_early(self) -> Bool { @body is :link(_) and @gap > margin }
 
+// The two sides of a contact feel the same push, in opposite directions.
+spec fn Contact.felt_by(self, body: Body) -> [Touch] {
+  (if @is_pressed() and @body == body { [@touch] } else { [] })
+    + (if @is_pressed() and @other == body { [@touch.reversed()] } else { [] })
+}
+
 // All that presses on one thing, as that thing feels it.
 pub fn touches_on(thing: Int, all: [Contact]) -> List<Touch> {
-  claim if all.all(it => it.body != :thing(thing) and it.other != :thing(thing)) {
-    result.is_empty()
-  }
+  claim result.is_empty() == all.all(it => not it.presses_on(:thing(thing)))
+  claim identical(result, all.flat_map(it => it.felt_by(:thing(thing))))
 
   var touches = List<Touch>()
   for contact in all {

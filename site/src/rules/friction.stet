@@ -44,6 +44,13 @@ pub proof fn a_squeeze_lifts_by_friction_alone(touch: Touch) {
   claim touch.lift() <= touch.push.friction * touch.push.pressure
 }
 
+// Whatever a touch does to hold one body up, it does as much to press the other down.
+pub proof fn a_touch_is_felt_equally_by_both(touch: Touch) {
+  require touch.normal.x.abs() <= 2.0 and touch.normal.y.abs() <= 2.0
+
+  claim (touch.reversed().lift() + touch.lift()).abs() <= 1e-6
+}
+
 expect Push(0.5, 10.0, 3.0).rub == 3.0
 expect Push(0.5, 10.0, -8.0).rub == -5.0
 expect Push(0.5, -10.0, 3.0) == Push(0.5, 0.0, 0.0)

@@ -57,28 +57,32 @@ pub fn Thing.shape(self) -> List<Capsule> {
 
 pub fn total_lift(touches: [Touch]) -> F64 {
   claim if touches.is_empty() { result == 0.0 }
+  claim identical(result, touches.sum(touch => touch.lift()))
 
   var lift = 0.0
   for touch in touches { lift += touch.lift() }
   lift
 }
 
+// Whether a thing has kept the rule of lifting, in a step that it began as `before`.
+pub spec fn Thing.rises_only_if_held(self, before: Thing, touches: [Touch]) -> Bool {
+  is_in_range = before.velocity.y.abs() <= 1e6
+    and before.center.y.abs() <= 1e6
+    and total_lift(touches).abs() <= 1e12
+  is_too_heavy = total_lift(touches) <= before.kind.weight()
+
+  // It gains upward speed only if its touches carry more than its weight, so it can't start to rise
+  // unless they do. And nothing hangs in the air.
+  if is_in_range {
+    (if is_too_heavy { @velocity.y >= before.velocity.y })
+      and (if is_too_heavy and before.velocity.y >= 0.0 { @center.y >= before.center.y })
+      and (if touches.is_empty() { @velocity.y > before.velocity.y + 4.9 })
+  }
+}
+
 // Moves the thing through one step. This is the only function that changes one.
 pub fn Thing.advance(edit self, touches: [Touch]) {
-  spec is_in_range = (old @velocity.y).abs() <= 1e6
-    and (old @center.y).abs() <= 1e6
-    and total_lift(touches).abs() <= 1e12
-
-  // It gains upward speed only if its touches carry more than its weight.
-  claim if is_in_range and total_lift(touches) <= @kind.weight() { @velocity.y >= old @velocity.y }
-
-  // So it can't start to rise unless they do.
-  claim if is_in_range and total_lift(touches) <= @kind.weight() and old @velocity.y >= 0.0 {
-    @center.y >= old @center.y
-  }
-
-  // Nothing hangs in the air.
-  claim if is_in_range and touches.is_empty() { @velocity.y > old @velocity.y + 4.9 }
+  claim @rises_only_if_held(old self, touches)
   claim @kind == old @kind
 
   var sideways = 0.0, twist = 0.0

@@ -80,6 +80,11 @@ pub fn World.step(edit self, rig: Rig, controls: Controls) {
     }
   }
 
+  // A thing is lifted by the contacts that the room reports, and by nothing else.
+  claim every index, thing in @things {
+    thing.rises_only_if_held(old @things[index], contacts.touches_on(index, @contacts))
+  }
+
   // Each cord is as tight as its own handle and the joints on its own route make it.
   claim @arm.tensions == rig.tensions(@pulls, old @arm.bends())
   claim every cord in 0..cord_count {
