@@ -42,6 +42,22 @@ fn is_posed(job: Job, scene: World) -> Bool {
   }
 }
 
+spec fn is_held_above_line(scene: World, kind: Kind) -> Bool {
+  is_aloft(scene, kind) and room.home_of(kind).y - scene.thing(kind).center.y > lift_height
+}
+
+// What each job's hint asks for, at the marks that are drawn in the room.
+pub spec fn is_being_done(job: Job, scene: World) -> Bool {
+  match job {
+    :itch => senses.is_hand_on(scene, room.itch)
+    :lamp => is_held_above_line(scene, :lamp)
+    :hug => senses.is_arm_on(scene, room.crown) and senses.is_hand_on(scene, room.shoulder)
+    :tea => is_aloft(scene, :teacup) and room.within_sipping.has(scene.thing(:teacup).center)
+    :soap => is_held_above_line(scene, :soap)
+    :hat => is_held_above_line(scene, :hat)
+  }
+}
+
 // How far along a job is after one more step, from 0 to 1. Scratching adds up, but a pose that's
 // dropped soon loses what it had earned.
 pub fn advanced(job: Job, share: F64, scene: World) -> F64 {
@@ -54,6 +70,12 @@ pub fn advanced(job: Job, share: F64, scene: World) -> F64 {
   }
 
   claim if job == :tea and 0.0 <= share < 1.0 and not is_aloft(scene, :teacup) { result <= share }
+
+  // A job gains only while it's being done. A pose then always gains, and takes 360 steps in all.
+  claim if 0.0 <= share < 1.0 and not is_being_done(job, scene) { 0.0 <= result <= share }
+  claim if 0.0 <= share < 1.0 and job != :itch and is_being_done(job, scene) {
+    (result - min(share + 1.0 / 360.0, 1.0)).abs() <= 1e-9
+  }
 
   if share >= 1.0 { return 1.0 }
   gain = if job == :itch {

@@ -1,3 +1,5 @@
+import ./contacts
+import ./demos { Demo }
 import ./game { Game }
 import ./plane { Point, point }
 import ./rig { Pulls }
@@ -69,4 +71,40 @@ test "only the fingers scratch, though another link rubs the itch" {
   before = playing.share_of(:itch)
   for y in [270.0, 305.0] { hold(edit playing, point(490, y), [0, 0, 0], 240) }
   expect senses.is_arm_on(playing.scene, room.itch) and playing.share_of(:itch) == before
+}
+
+// Plays a demonstration up to the move that has this caption.
+fn demo_until(job: Job, caption: Str) -> Demo {
+  var demo = Demo(job)
+  while demo.move().caption != caption { demo.step() }
+  demo
+}
+
+test "a hat that's pinched while it's still on his head isn't aloft" {
+  var demo = demo_until(:hat, "Pinch with gold."), propped_steps = 0
+  while not demo.is_over {
+    demo.step()
+    scene = demo.game.scene
+    hat = contacts.Body.thing(Int(Kind.hat))
+    if scene.contacts.any(it => it.is_pressed() and it.body == hat and it.other == :man) {
+      expect not is_aloft(scene, :hat)
+      if senses.is_gripped(scene, :hat) { propped_steps += 1 }
+    }
+  }
+
+  expect propped_steps > 20 and is_aloft(demo.game.scene, :hat)
+}
+
+test "tea that's held up, but outside the ring, isn't served" {
+  var playing = demo_until(:tea, "Carry it over.").game
+  hold(edit playing, point(870, 225), [0, 650, 0], 240)
+  hold(edit playing, each(point(870, 225), point(780, 225), point(700, 120)), [0, 650, 0], 960)
+  expect is_aloft(playing.scene, :teacup) and height_of(playing.scene, :teacup) > 50.0
+  expect playing.share_of(:tea) == 0.0
+}
+
+test "an arm that only lies across his head isn't a hug" {
+  var playing = demo_until(:hug, "Lower it.").game
+  hold(edit playing, point(680, 305), [0, 0, 0], 960)
+  expect senses.is_arm_on(playing.scene, room.crown) and playing.share_of(:hug) == 0.0
 }

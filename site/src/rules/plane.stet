@@ -16,7 +16,16 @@ pub fn limited(vector: Point, length: F64) -> Point {
 // A round area in which something is to happen.
 pub data Zone { center: Point, radius: F64 }
 
-pub fn Zone.has(self, at: Point) -> Bool { (at - @center).length() <= @radius }
+pub fn Zone.has(self, at: Point) -> Bool {
+  spec across = at.x - @center.x
+  spec down = at.y - @center.y
+  claim if across.abs() <= 1e4 and down.abs() <= 1e4 and 1.0 <= @radius <= 1e3 {
+    excess = across * across + down * down - @radius * @radius
+    if result { excess <= 0.001 } else { excess >= -0.001 }
+  }
+
+  (at - @center).length() <= @radius
+}
 
 // Everything within `radius` of a line. Every solid in the room is made of these.
 pub data Capsule { from: Point, to: Point, radius: F64 }

@@ -4,6 +4,7 @@ import ./contacts { Contact }
 import ./joint { step_seconds }
 import ./plane { Zone }
 import ./room
+import ./route
 import ./things { Kind }
 import ./world { World }
 
@@ -21,6 +22,9 @@ pub fn is_gripped(scene: World, kind: Kind) -> Bool {
 
 // Whether the arm, and nothing else, is pressing on a thing.
 pub fn is_aloft(scene: World, kind: Kind) -> Bool {
+  spec pressing = scene.contacts.filter(it => it.presses_on(:thing(Int(kind))))
+  claim result == (not pressing.is_empty() and pressing.all(it => it.body is :link(_)))
+
   thing = contacts.Body.thing(Int(kind))
   is_gripped(scene, kind) and scene.contacts.all(it => {
     not it.is_pressed() or it.body is :link(_) or (it.body != thing and it.other != thing)
@@ -41,16 +45,33 @@ fn presses_in(contact: Contact, zone: Zone, first_link: Int) -> Bool {
     and zone.has(contact.touch.point)
 }
 
+// Whether a link, from `first_link` down, presses on the man inside a zone.
+pub spec fn is_man_pressed(scene: World, zone: Zone, first_link: Int) -> Bool {
+  any contact in scene.contacts {
+    contact.presses_on(:man)
+      and zone.has(contact.touch.point)
+      and contact.body is :link(link)
+      and link >= first_link
+  }
+}
+
 pub fn is_arm_on(scene: World, zone: Zone) -> Bool {
+  claim result == is_man_pressed(scene, zone, 0)
+
   scene.contacts.any(it => presses_in(it, zone, 0))
 }
 
+// The hand is the last three links.
 pub fn is_hand_on(scene: World, zone: Zone) -> Bool {
+  claim result == is_man_pressed(scene, zone, route.joint_count - 3)
+
   scene.contacts.any(it => presses_in(it, zone, first_finger))
 }
 
 // How far the fingers slid over the man in the last step, inside a zone.
 pub fn scratching(scene: World, zone: Zone) -> F64 {
+  claim result == 0.0 or is_hand_on(scene, zone)
+
   var fastest = 0.0
   for contact in scene.contacts {
     if contact.body is :link(link) and presses_in(contact, zone, first_finger) {
