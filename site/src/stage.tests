@@ -1,4 +1,4 @@
-import test_tabs { css, wait }
+import test_tabs { BrowserTab, css, wait }
 import ./helpers { arm_points, drag_in, handle_heights, open_room, place_of, points_of }
 
 with test_tabs
@@ -108,4 +108,58 @@ test "a cord is redrawn on the arm when it's rethreaded" {
   tab.click("Flip the blue cord")
   expect points_of(tab, ".threaded.cord-blue polyline").map(it => it.x > 374.0)
     == List.filled(10, true)
+}
+
+// How far a line leans from another, as the friction that it would take to push along it.
+fn lean(line: Point, from: Point) -> F64 { from.cross(line) / from.dot(line) }
+
+// The drawing is rounded to a tenth of a unit, which is where the tolerances come from.
+fn expect_wedges_for(tab: BrowserTab, friction: F64) {
+  count = tab.count(css(".wedge"))
+  expect count > 0 and tab.count(css(".push")) == count
+  for nth in 1..=count {
+    [apex, left, middle, right] =
+      points_of(tab, ".wedge:nth-of-type({nth})") else panic("a wedge has four corners")
+    [start, end] = points_of(tab, ".push:nth-of-type({nth})") else panic("a push has two ends")
+    expect lean(left - apex, middle - apex).is_near(friction, 0.02)
+    expect lean(right - apex, middle - apex).is_near(-friction, 0.02)
+    expect start == apex and (end - apex).dot(middle - apex) > 0.0
+    expect lean(end - apex, middle - apex).abs() < friction + 0.02
+  }
+}
+
+test "each wedge is as wide as its own friction, so the soap's are very thin" {
+  set_time_limit(120s)
+
+  (job, friction, time) =
+    each(("The itch", 0.3, 1700ms), ("The lamp", 0.7, 8s), ("The soap", 0.05, 12s))
+  tab = open_room()
+  tab.click("Forces")
+  tab.click(job)
+  tab.click("Show me")
+  wait(time)
+  expect_wedges_for(tab, friction)
+}
+
+// The center and the radius of each ring that marks a goal.
+fn rings(tab: BrowserTab) -> List<Text> {
+  List.filled_by(tab.count(css(".goal circle.mark")), i => {
+    ring = css(".goal circle:nth-of-type({2 * i + 1})")
+    ["cx", "cy", "r"].map(name => tab.attribute(ring, name) else "none").join(" ")
+  })
+}
+
+test "each job's mark is drawn where the job is judged" {
+  tab = open_room()
+  expect rings(tab) == ["464 512 45"]
+  tab.click("The hug")
+  expect rings(tab) == ["550 378 40", "478 480 45"]
+  tab.click("The tea")
+  expect rings(tab) == ["675 440 50"]
+  for (job, line) in [
+    ("The lamp", "M155 388h150"), ("The soap", "M5 392h150"), ("The hat", "M486 230h150"),
+  ] {
+    tab.click(job)
+    expect rings(tab).is_empty() and tab.attribute(css(".goal .mark"), "d") == line
+  }
 }
