@@ -1,6 +1,7 @@
 // Which job the person is reading about, and which ones they have ever finished.
 import json { Json }
 import storage
+import ./rules/game { Game }
 import ./rules/jobs { Job }
 
 data Ticks { names: List<Text> = [] }
@@ -14,7 +15,9 @@ pub var chosen = Job.itch
 
 pub fn choose(job: Job) { @chosen = job }
 
-pub fn tick(job: Job) {
+pub fn tick(job: Job, done_in: Game) {
+  proved require done_in.is_done(job)
+
   if @finished.has(job) { return }
   @saved.change(it => it.names.push(job.name))
 }

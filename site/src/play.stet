@@ -52,11 +52,13 @@ fn step_own_game() {
   unfinished = Job.all.filter(job => not @own_game.is_done(job))
   @own_game.step(workshop.setup, @controls)
   for job in unfinished {
-    if @own_game.is_done(job) { checklist.tick(job) }
+    if @own_game.is_done(job) { checklist.tick(job, @own_game) }
   }
 }
 
 fn step_demo() {
+  claim never uses checklist.tick
+
   if edit @demo is some(playing) { playing.step() }
   if @demo?.is_over == true { stop_demo() }
 }

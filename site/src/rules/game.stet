@@ -17,7 +17,9 @@ pub fn Game.is_done(self, job: Job) -> Bool { @share_of(job) >= 1.0 }
 
 // Every job counts at all times, whichever one the person is reading about.
 pub fn Game.step(edit self, rig: Rig, controls: Controls) {
-  claim every job: Job { identical(@share_of(job), jobs.advanced(job, old @share_of(job), @scene)) }
+  claim every job: Job {
+    identical(@share_of(job), jobs.advanced(job, old @share_of(job), @scene))
+  }
 
   // A job is finished only while it's being done, and then stays finished.
   claim every job: Job {
