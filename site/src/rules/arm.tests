@@ -42,7 +42,8 @@ test "a cord bends each joint the way its guide says, and no other joint at all"
 test "the joints share a pull as springs in a row do" (springs: [Spring; joint_count]) {
   var slackness = List<F64>()
   for i, spring in springs {
-    stiffness = (400_000.0 + 800_000.0 * (F64(19 - i) / 19.0).powi(2)) * spring.firmness
+    firmness = if spring == :soft { 0.4 } else if spring == :stiff { 3.0 } else { 1.0 }
+    stiffness = (400_000.0 + 800_000.0 * (F64(19 - i) / 19.0).powi(2)) * firmness
     slackness.push(if spring == :pinned { 0.0 } else { 1.0 / stiffness })
   }
 
@@ -77,4 +78,17 @@ test "the arm trails behind its carriage, and then catches up" {
   }
 
   expect (arm.fingertip() - point(400, 380)).length() < 1.0
+}
+
+test "pulling a handle all the way and letting it go is too gentle to be reined in" {
+  cord = each(0..3)
+  var arm = Arm(point(0, 0)), pulls: Pulls = [0, 0, 0]
+  for step in 0..1000 {
+    pulls[cord] = (1000 - (step - 250).abs() * 4).clamp(0, 1000)
+    arm.drive(rig.standard, pulls)
+    before = copy arm.joints
+    arm.rein_in()
+    expect arm.joints == before
+    arm.move()
+  }
 }

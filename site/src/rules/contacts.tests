@@ -39,5 +39,6 @@ test "of two surfaces, the more slippery sets the friction" {
   expect_friction(find(Arm(far_above), [Thing(:soap, point(300, 245)), hat]), 0.05)
   expect_friction(find(Arm(far_above), [Thing(:hat, point(300, 682))]), 0.5)
   expect_friction(find(Arm(far_above), [Thing(:hat, room.home_of(:hat))]), 0.3)
+  expect_friction(find(Arm(far_above), [Thing(:teacup, room.home_of(:teacup))]), 0.8)
   expect_friction(find(Arm(point(560, -12)), []), 0.3)
 }

@@ -1,3 +1,5 @@
+import ./room
+
 test "each demonstration finishes its own job, and no other" {
   job = each(Job.all)
   var demo = Demo(job)
@@ -13,4 +15,11 @@ test "each demonstration still works if its moves are a little off" {
   for edit step in demo.moves { step.controls.carriage += error }
   while not demo.is_over { demo.step() }
   expect demo.game.is_done(job)
+}
+
+test "each demonstration's moves are ones that a person could make" {
+  for step in moves_for(each(Job.all)) {
+    expect room.within_reach(step.controls.carriage) == step.controls.carriage
+    expect step.controls.pulls.all(pull => pull % 10 == 0)  // A slider goes in hundredths.
+  }
 }

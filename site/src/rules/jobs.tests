@@ -61,6 +61,7 @@ test "a thing that's brushed while it's on its stand isn't aloft" {
   var playing = Game()
   hold(edit playing, point(370, 200), [0, 400, 0], 720)
   expect senses.is_gripped(playing.scene, :lamp) and not is_aloft(playing.scene, :lamp)
+  expect senses.carried_share(playing.scene, :lamp) < 0.5
 }
 
 test "only the fingers scratch, though another link rubs the itch" {

@@ -34,6 +34,12 @@ pub fn Build.of(index: JointIndex, spring: Spring) -> Build {
   }
 }
 
+// For the same twist, a soft spring bends further than a plain one, and a stiff one less far.
+pub proof fn springs_are_as_they_are_named(index: JointIndex) {
+  claim Build.of(index, :soft).stiffness < Build.of(index, :plain).stiffness
+  claim Build.of(index, :plain).stiffness < Build.of(index, :stiff).stiffness
+}
+
 // Speeds the joint up by one step's worth of its spring and of a twist from outside.
 pub fn Joint.swing(edit self, build: Build, twist: F64) {
   claim identical(@angle, old @angle)

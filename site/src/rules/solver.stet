@@ -129,6 +129,9 @@ fn set_push(
   pressure: F64,
   rub: F64,
 ) {
+  // A thing never feels an early push, so its other contacts mustn't brace it against one.
+  claim if old contact.is_early() { identical(trials, old trials) }
+
   before = contact.touch.force()
   contact.touch.push = Push(contact.touch.push.friction, pressure, rub)
   impulse = (contact.touch.force() - before) * step_seconds

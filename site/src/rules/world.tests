@@ -108,6 +108,45 @@ test "when the man blocks the upper joints, the lower ones bend further" {
   expect blocked.arm.joints[17].angle < free.arm.joints[17].angle - 0.02
 }
 
+// In a still arm, each joint's spring bears the cords' twist and that of every push below it. This
+// returns how many joints are being pushed on.
+fn expect_balanced(world: World) -> Int {
+  var pushed_joints = 0
+  for i, joint in world.arm.joints {
+    var from_cords = 0.0, from_pushes = 0.0
+    for cord, path in standard.routes {
+      from_cords += F64(path.turn_at(i) * world.arm.tensions[cord])
+    }
+
+    for contact in world.contacts {
+      twist = (contact.touch.point - world.arm.points[i]).cross(contact.touch.force())
+      if contact.body is :link(link) and link >= i { from_pushes += twist }
+      if contact.other is :link(link) and link >= i { from_pushes -= twist }
+    }
+
+    stiffness = 400_000.0 + 800_000.0 * (F64(19 - i) / 19.0).powi(2)
+    from_stop = -30_000_000.0 * (joint.angle - joint.angle.clamp(-0.72, 0.72))
+    expect ((from_cords + from_pushes + from_stop) / stiffness).is_near(joint.angle, 0.001)
+    if from_pushes.abs() > 5000.0 { pushed_joints += 1 }
+  }
+
+  pushed_joints
+}
+
+test "an arm that's blocked by the man comes to rest where every joint's twists balance" {
+  var world = World()
+  run(edit world, standard, Controls { carriage: point(450, 305) }, 2.0)
+  run(edit world, standard, Controls { carriage: point(450, 305), pulls: [150, 0, 0] }, 8.0)
+  expect expect_balanced(world) >= 10
+}
+
+test "an arm that carries the lamp feels all of each push that it gives" {
+  var world = after_hooking_lamp(900)
+  run(edit world, standard, Controls { carriage: point(290, 100), pulls: [0, 900, 0] }, 20.0)
+  expect height_of(world, :lamp) > 150.0
+  expect expect_balanced(world) >= 10
+}
+
 test "an arm that's pinned while it's bent keeps its shape as it's rammed into the man" {
   var world = World()
   run(edit world, standard, Controls { pulls: [0, 0, 60] }, 1.0)
