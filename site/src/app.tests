@@ -1,4 +1,7 @@
 import test_tabs { css, open_tab }
+import ./rules/plane { Capsule, Point, point }
+import ./rules/room
+import ./rules/things { Kind, Thing }
 
 with test_tabs
 
@@ -40,4 +43,34 @@ test "on a phone the room stays in sight of the board, and never fills the scree
   expect tab.bounding_box(css(".stage")).y >= 0.0
   tab.resize(740, 360)
   expect tab.bounding_box(css(".stage")).height < 330.0
+}
+
+fn at_home(kind: Kind) -> List<Capsule> { Thing(kind, room.home_of(kind)).shape() }
+
+// Otherwise the arm would seem to hold a thing without touching it, or to sink into him.
+test "the things and the man are drawn as large as they are solid" {
+  tab = open_tab("/")
+  stage = tab.bounding_box(css("#room"))
+  parts: List<(List<Text>, List<Capsule>)> = [
+    (["[data-kind=teacup]"], at_home(:teacup)),
+    ([".soap"], at_home(:soap)),
+    (["[data-kind=hat]"], at_home(:hat)),
+    ([".shade", ".jar", ".brass + .brass"], at_home(:lamp)),  // This leaves out its glow.
+    ([".man"], room.man),
+  ]
+
+  for (drawings, solids) in parts {
+    var corners = List<Point>()
+    for drawing in drawings {
+      box = tab.bounding_box(css(drawing))
+      corner = point(box.x - stage.x, box.y - stage.y)
+      corners.extend([corner, corner + point(box.width, box.height)])
+    }
+
+    for way in [point(1, 0), point(-1, 0), point(0, 1), point(0, -1)] {
+      drawn = corners.map(it => it.dot(way) * room.width / stage.width).max() else 0.0
+      solid = solids.map(it => max(it.from.dot(way), it.to.dot(way)) + it.radius).max() else 0.0
+      expect drawn.is_near(solid, 4.0)
+    }
+  }
 }
