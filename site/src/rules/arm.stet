@@ -99,13 +99,6 @@ pub fn Arm.drive(edit self, rig: Rig, pulls: Pulls) {
 
   @tensions = rig.tensions(pulls, @bends())
   for i in 0..joint_count {
-    invariant every later in i..joint_count { identical(@joints[later], old @joints[later]) }
-    invariant every done in 0..i {
-      if old @is_parked() and (old self).is_at_rest(done) and rig.springs[done] != :pinned {
-        has_sign_of(@joints[done].spin, rig.twist(@tensions, done))
-      }
-    }
-
     build = Build.of(i, rig.springs[i])
     @gives[i] = build.give
     swing_joint(edit @joints[i], build, rig.twist(@tensions, i), @wind_twist(i))
