@@ -1,5 +1,5 @@
-// A slow, plain way to measure the room, which shares no geometry with the code that finds
-// contacts.
+// A slow, plain way to measure the room. It takes the solids' shapes as given, but shares nothing
+// else with the code that finds contacts.
 import ./arm { Arm }
 import ./contacts { Body }
 import ./plane { Capsule, Point }
