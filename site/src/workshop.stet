@@ -1,65 +1,75 @@
 // How the arm is rigged now, and the changes that a person makes to that.
 import router
-import extra/undo
+import storage
 import ./rules/notation
+import ./rules/notebook { Notebook }
 import ./rules/rig { Cord, Rig }
 import ./rules/route { Guide, JointIndex }
 
-const storage_key = "rig"
+// Earlier versions of the page saved one threading, as text.
+var first_rig = notation.read(Storage.get(:local, "rig") else "") else rig.standard
 
-pub var setup = first_rig()
+live saved = storage.slot("threadings", Notebook(@first_rig))
 
-var history = undo.History<Rig>.new(max_steps: 100)
+// A rig in the address comes before the one that's saved, but is itself saved only once it's
+// changed.
+live linked = notation.read(router.query("rig") else "")
+live finished = @linked else @saved.value.latest
 
-// The rig as it was when the last change was finished. A drag is many small changes, and one undo.
-var finished = first_rig()
+// The rig partway through a change. A drag is many small changes, and one undo.
+var draft: Rig? = none
 
-pub live can_undo = @history.can_undo()
+pub live setup = @draft else @finished
+pub live can_undo = @saved.value.can_undo() or @finished != @saved.value.latest
 
-// A rig in the address comes before the one that was saved.
-fn first_rig() -> Rig {
-  linked = notation.read(router.query("rig") else "")
-  linked else notation.read(Storage.get(:local, storage_key) else "") else rig.standard
-}
-
-// A browser that won't save only forgets the threading, so that isn't worth a warning.
-fn remember() {
-  @finished = @setup
-  _ = Storage.set(:local, storage_key, notation.write(@setup))
-
-  // Otherwise a reload would bring back the link's rig.
+// Otherwise the link's rig would hide the one that has just been saved.
+fn drop_link() {
   if router.query("rig") is not none { router.replace("?") }
 }
 
 pub fn finish_change() {
-  if @setup == @finished { return }
-  @history.record(@finished)
-  remember()
+  (before, after) = (copy @finished, copy @setup)
+  @draft = none
+  if after == before { return }
+  @saved.change(it => {
+    it.add(before)
+    it.add(after)
+  })
+
+  drop_link()
 }
 
 pub fn undo_change() {
   finish_change()
-  @history.undo(edit @setup)
-  remember()
+  if @finished == @saved.value.latest { @saved.change(it => it.undo()) }
+  drop_link()
 }
 
 pub fn thread(cord: Cord, joint: JointIndex, guide: Guide) {
-  @setup.routes[Int(cord)].thread(joint, guide)
+  var changed = copy @setup
+  changed.routes[Int(cord)].thread(joint, guide)
+  @draft = changed
 }
 
-pub fn anchor(cord: Cord, joint: JointIndex) { @setup.routes[Int(cord)].anchor = joint }
+pub fn anchor(cord: Cord, joint: JointIndex) {
+  var changed = copy @setup
+  changed.routes[Int(cord)].anchor = joint
+  @draft = changed
+}
 
 pub fn replace_with(other: Rig) {
-  @setup = other
+  @draft = other
   finish_change()
 }
 
 pub fn flip(cord: Cord) {
-  @setup.routes[Int(cord)] = @setup.route(cord).mirrored()
-  finish_change()
+  var changed = copy @setup
+  changed.routes[Int(cord)] = @setup.route(cord).mirrored()
+  replace_with(changed)
 }
 
 pub fn swap_spring(joint: JointIndex) {
-  @setup.springs[joint] = @setup.springs[joint].next()
-  finish_change()
+  var changed = copy @setup
+  changed.springs[joint] = @setup.springs[joint].next()
+  replace_with(changed)
 }

@@ -1,4 +1,5 @@
 // Nothing that a person threads should be lost.
+import random
 import test_tabs { BrowserTab, css, open_tab }
 import ./helpers { laced }
 import ./rules/rig { Cord }
@@ -35,8 +36,36 @@ test "the guides below a raised knot last through a reload" {
   expect laced(tab, "gold") == "m".repeat(10) + "l".repeat(10)
 }
 
+test "a link that's only looked at changes nothing, and Undo leaves it for your own threading" {
+  (own, visitor) = (open_tab("/"), open_tab("/?rig=ll-m-r"))
+  own.click("Flip the red cord")
+  expect laced(visitor, "red") == "ll" and laced(open_tab("/"), "red") == "l".repeat(20)
+  visitor.click("Undo")
+  expect laced(visitor, "red") == "l".repeat(20) and laced(own, "red") == "l".repeat(20)
+}
+
+test "a threading that an earlier version of the page saved is still there" {
+  tab = test_tabs.open_blank_tab()
+  tab.store(:local, "rig", "ll-m-r")
+  tab.visit("/")
+  expect laced(tab, "red") == "ll" and tab.is_disabled("Undo")
+  tab.click("Flip the red cord")
+  tab.reload()
+  expect laced(tab, "red") == "rr"
+  tab.click("Undo")
+  expect laced(tab, "red") == "ll" and tab.is_disabled("Undo")
+}
+
 type Edit = flip(Cord) | raise_knot(Cord) | lower_knot(Cord) | swap_spring
-type Edits = List<Edit> where it.size <= 6
+
+// A page takes a while to load, so these tests draw a few long runs instead of many short ones.
+fn random_edits(seed: Int, count: Int) -> List<Edit> {
+  var dice = random.new(seed)
+  List.filled_by(count, _ => {
+    cord = Cord.all[dice.below(3)]
+    [Edit.flip(cord), :raise_knot(cord), :lower_knot(cord), :swap_spring][dice.below(4)]
+  })
+}
 
 fn make(tab: BrowserTab, change: Edit) {
   match change {
@@ -57,9 +86,11 @@ fn board_of(tab: BrowserTab) -> Text {
     + " {tab.name_of(css("li:first-child .spring"))}"
 }
 
-test "reloading makes no difference to what a person threads" (edits: Edits) {
+test "reloading makes no difference to what a person threads" {
+  set_time_limit(120s)
+
   (steady, reloaded) = (open_tab("/", browser: "steady"), open_tab("/", browser: "reloaded"))
-  for change in edits {
+  for change in random_edits(each(0..3), 14) {
     make(steady, change)
     make(reloaded, change)
     reloaded.reload()
@@ -67,33 +98,28 @@ test "reloading makes no difference to what a person threads" (edits: Edits) {
   }
 }
 
-type Tab = first | second
-type Step = change(Tab, Edit) | follow_link(Tab) | come_back(Tab)
-type Steps = List<Step> where it.size <= 8
+test "all that was threaded, in any tab or from any link, is there on the next visit" {
+  set_time_limit(120s)
 
-test "all that was threaded, in any tab or from any link, is there on the next visit" (
-  steps: Steps,
-) {
+  seed = each(0..4)
   tabs = [open_tab("/"), open_tab("/")]
-  var made = List<Text>()
-  for step in steps {
-    match step {
-      :change(which, change) => {
-        tab = tabs[Int(which)]
-        before = board_of(tab)
-        make(tab, change)
-        if board_of(tab) != before { made.push(board_of(tab)) }
-      }
-      :follow_link(which) => tabs[Int(which)].visit("/?rig=ll-mr-r")
-      :come_back(which) => tabs[Int(which)].visit("/")
+  var dice = random.new(seed + 100), made = List<Text>()
+  for change in random_edits(seed, 14) {
+    if dice.below(2) == 0 {
+      tabs[dice.below(2)].visit(["/", "/?rig=ll-mr-r"][dice.below(2)])
     }
+
+    tab = tabs[dice.below(2)]
+    before = board_of(tab)
+    make(tab, change)
+    if board_of(tab) != before { made.push(board_of(tab)) }
   }
 
   for tab in tabs { tab.close() }
 
   // The latest is on the board, and Undo passes through the others, newest first.
   later = open_tab("/")
-  if made.last() is some(latest) { expect board_of(later) == latest }
+  expect made.last() == board_of(later)
   for threading in reverse made {
     while board_of(later) != threading {
       expect later.is_enabled("Undo")

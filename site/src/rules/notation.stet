@@ -1,4 +1,4 @@
-// A rig written as text, for links, saving and the ready-made patterns.
+// A rig written as text, for links and the ready-made patterns.
 //
 // It's the three routes and then the springs, with dashes between them. A route has a letter for
 // each guide down to its anchor. The springs may be left out if they're all plain.

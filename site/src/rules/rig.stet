@@ -1,4 +1,5 @@
 // Everything about the arm that a person sets up: three cords and twenty springs.
+import json { Json }
 import ./cords { Bends, Pull, Tension }
 import ./route { JointIndex, Route, joint_count }
 
@@ -18,9 +19,12 @@ pub table Spring | firmness: F64 | letter: Char {
   pinned         | 1.0           | 'p'
 }
 
+pub Spring is Json
+
 pub fn Spring.next(self) -> Spring { Spring.all[(Int(self) + 1) % Spring.all.size] }
 
 pub data Rig { routes: [Route; cord_count], springs: [Spring; joint_count] = [:plain; joint_count] }
+pub Rig is Json
 
 pub type Pulls = [Pull; cord_count]
 

@@ -1,4 +1,5 @@
 // The way that one cord is threaded, from its handle down the arm to its anchor.
+import json { Json }
 
 pub const joint_count = 20
 
@@ -16,8 +17,11 @@ pub table Guide | turn: Turn | letter: Char {
   right         | -1         | 'r'
 }
 
+pub Guide is Json
+
 // The guides below the anchor are remembered, so that moving it up and back loses nothing.
 pub data Route { guides: [Guide; joint_count], anchor: JointIndex }
+pub Route is Json
 
 // A cord that runs down the middle to the joint `from`, and then along one side to its anchor.
 pub fn Route.along(side: Guide, from: JointIndex, anchor: JointIndex) -> Route {
