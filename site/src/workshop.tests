@@ -56,6 +56,15 @@ test "a threading that an earlier version of the page saved is still there" {
   expect laced(tab, "red") == "ll" and tab.is_disabled("Undo")
 }
 
+test "a browser that won't save says so, and a reload still keeps a link's threading" {
+  tab = open_tab("/?rig=ll-m-r")
+  tab.set_storage_full(true)
+  tab.click("Flip the red cord")
+  expect tab.is_visible("Your changes couldn't be saved on this device.")
+  tab.reload()
+  expect laced(tab, "red") == "rr"
+}
+
 type Edit = flip(Cord) | raise_knot(Cord) | lower_knot(Cord) | swap_spring
 
 // A page takes a while to load, so these tests draw a few long runs instead of many short ones.
