@@ -136,3 +136,19 @@ test "all that was threaded, in any tab or from any link, is there on the next v
     }
   }
 }
+
+test "whether or not the browser is saving, a reload shows what was on the board" {
+  set_time_limit(120s)
+
+  (seed, address) = each((0, "/"), (1, "/?rig=ll-mr-r"))
+  tab = open_tab(address)
+  var dice = random.new(seed + 100)
+  for change in random_edits(seed, 12) {
+    tab.set_storage_full(dice.below(3) > 0)
+    make(tab, change)
+    if dice.below(4) == 0 and tab.is_enabled("Undo") { tab.click("Undo") }
+    before = board_of(tab)
+    tab.reload()
+    expect board_of(tab) == before
+  }
+}
