@@ -11,9 +11,17 @@ var first_rig = notation.read(Storage.get(:local, "rig") else "") else rig.stand
 
 live saved = storage.slot("threadings", Notebook(@first_rig))
 
-// A rig in the address comes before the one that's saved, but is itself saved only once it's
-// changed.
-live linked = notation.read(router.query("rig") else "")
+// A rig in the address comes before the one that's saved, and is itself saved once it's changed. A
+// link leaves out the guides below each anchor, so it never stands in for the rig that it came
+// from.
+live link = router.query("rig") else ""
+
+live linked: Rig? = if @link == notation.write(@saved.value.latest) {
+  none
+} else {
+  notation.read(@link)
+}
+
 live finished = @linked else @saved.value.latest
 
 // The rig partway through a change. A drag is many small changes, and one undo.
@@ -22,9 +30,14 @@ var draft: Rig? = none
 pub live setup = @draft else @finished
 pub live can_undo = @saved.value.can_undo() or @finished != @saved.value.latest
 
-// Otherwise the link's rig would hide the one that has just been saved.
-fn drop_link() {
-  if router.query("rig") is not none { router.replace("?") }
+// A link would hide the rig that has just been saved. If the save failed, a link is all that can
+// carry that rig through a reload.
+fn update_address() {
+  if @saved.has_failed {
+    router.replace("?rig={notation.write(@saved.value.latest)}")
+  } else if router.query("rig") is not none {
+    router.replace("?")
+  }
 }
 
 pub fn finish_change() {
@@ -36,13 +49,13 @@ pub fn finish_change() {
     it.add(after)
   })
 
-  drop_link()
+  update_address()
 }
 
 pub fn undo_change() {
   finish_change()
   if @finished == @saved.value.latest { @saved.change(it => it.undo()) }
-  drop_link()
+  update_address()
 }
 
 pub fn thread(cord: Cord, joint: JointIndex, guide: Guide) {

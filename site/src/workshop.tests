@@ -65,6 +65,22 @@ test "a browser that won't save says so, and a reload still keeps a link's threa
   expect laced(tab, "red") == "rr"
 }
 
+test "Undo works in a browser that won't save, and saving picks up again when it can" {
+  tab = open_tab("/")
+  tab.set_storage_full(true)
+  for _ in 0..3 { tab.click(css("li:first-child .spring")) }
+  tab.press_in("Route of the gold cord", "enter")
+  for key in ["end", "enter"] { tab.press_in("Route of the gold cord", key) }
+  expect laced(tab, "gold") == "m".repeat(10) + "l".repeat(10)
+  for _ in 0..3 { tab.click("Undo") }
+  expect tab.is_visible("Spring 1: stiff") and laced(tab, "gold").size == 20
+
+  tab.set_storage_full(false)
+  tab.click("Flip the red cord")
+  tab.visit("/")
+  expect tab.is_visible("Spring 1: stiff") and laced(tab, "red") == "l".repeat(20)
+}
+
 type Edit = flip(Cord) | raise_knot(Cord) | lower_knot(Cord) | swap_spring
 
 // A page takes a while to load, so these tests draw a few long runs instead of many short ones.
