@@ -106,3 +106,11 @@ test "a cord can be rerouted by keys alone, which then don't move the carriage" 
   wait(1s)
   expect arm_points(tab)[0] == point(370, 200)
 }
+
+test "a second finger on a cord doesn't rethread the guides between the two" {
+  tab = open_room()
+  tab.finger_down(css("#lacing-red"), left(1).x, left(1).y, finger: 1)
+  tab.finger_down(css("#lacing-red"), left(16).x, left(16).y, finger: 2)
+  tab.finger_move(css("#lacing-red"), left(2).x, left(2).y, finger: 1)
+  expect laced(tab, "red") == "llrrrrrrrrrrrrrlrrrr"
+}
