@@ -114,3 +114,28 @@ test "a second finger on a cord doesn't rethread the guides between the two" {
   tab.finger_move(css("#lacing-red"), left(2).x, left(2).y, finger: 1)
   expect laced(tab, "red") == "llrrrrrrrrrrrrrlrrrr"
 }
+
+// The first finger threads joints 2 to 5. The second threads 11 to 13, or drags the knot up to 18.
+test "however two fingers take turns, each does what it would have done alone" {
+  set_time_limit(120s)
+
+  (start, end, wanted) =
+    each((left(11), left(13), "rllllrrrrrlllrrrrrrr"), (right(20), right(18), "rllllrrrrrrrrrrrrr"))
+
+  paths = [[left(2), left(5)], [start, end]]
+  var steps_taken = [0, 0]
+  tab = open_room()
+  for turn in each("010101", "100011", "011100", "101001").bytes {
+    hand = Int(turn - '0')
+    at = paths[hand][min(steps_taken[hand], 1)]
+    match steps_taken[hand] {
+      0 => tab.finger_down(css("#lacing-red"), at.x, at.y, finger: hand + 1)
+      1 => tab.finger_move(css("#lacing-red"), at.x, at.y, finger: hand + 1)
+      else => tab.finger_up(finger: hand + 1)
+    }
+
+    steps_taken[hand] += 1
+  }
+
+  expect laced(tab, "red") == wanted
+}
