@@ -35,33 +35,37 @@ fn describe(path: Route, joint: JointIndex) -> Text {
     + (if joint == path.anchor { ", anchored" } else { "" })
 }
 
-type Gesture = threading | moving_knot
+type Gesture = threading(last: JointIndex) | moving_knot
 
 pub view Lacing(cord: Cord, path: Route) {
-  var gesture: Gesture? = none
+  // Each finger has its own gesture.
+  var gestures = Map<Int, Gesture>()
   var cursor: JointIndex = 0
 
   fn press(event: PointerEvent) {
     if event.button != 0 { return }
-    @cursor = joint_at(event)
-    is_on_knot = @cursor == path.anchor and guide_at(event) == path.guides[path.anchor]
-    @gesture = if is_on_knot { :moving_knot } else { :threading }
+    joint = joint_at(event)
+    is_on_knot = joint == path.anchor and guide_at(event) == path.guides[path.anchor]
+    @gestures[event.id] = if is_on_knot { :moving_knot } else { :threading(joint) }
     drag(event)
   }
 
   fn drag(event: PointerEvent) {
-    doing = @gesture else return
+    doing = @gestures.get(event.id) else return
     joint = joint_at(event)
     match doing {
       :moving_knot => workshop.anchor(cord, joint)
-      :threading => thread_along(cord, @cursor, joint, guide_at(event))
+      :threading(last) => {
+        thread_along(cord, last, joint, guide_at(event))
+        @gestures[event.id] = :threading(joint)
+      }
     }
 
     @cursor = joint
   }
 
-  fn release() {
-    @gesture = none
+  fn release(event: PointerEvent) {
+    _ = @gestures.swap_remove(event.id)
     workshop.finish_change()
   }
 
@@ -99,8 +103,8 @@ pub view Lacing(cord: Cord, path: Route) {
     aria-valuetext={describe(path, @cursor)}
     on.pointerdown={press(event)}
     on.pointermove={drag(event)}
-    on.pointerup={release()}
-    on.pointercancel={release()}
+    on.pointerup={release(event)}
+    on.pointercancel={release(event)}
     on.keydown={press_key(event)}
   >
     <rect class="reach" width={width} height={row_height * F64(path.anchor + 1)} rx="8"/>
