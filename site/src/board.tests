@@ -139,3 +139,9 @@ test "however two fingers take turns, each does what it would have done alone" {
 
   expect laced(tab, "red") == wanted
 }
+
+test "the browser's keys for Back and Forward don't rethread a cord" {
+  tab = open_room()
+  tab.press_in("Route of the gold cord", "alt+right")
+  expect laced(tab, "gold") == "m".repeat(10) + "l".repeat(10)
+}
