@@ -1,5 +1,6 @@
-import test_tabs { wait }
+import test_tabs { css, wait }
 import ./helpers { handle_heights, open_room, place_of }
+import ./rules/plane { point }
 
 with test_tabs
 
@@ -38,4 +39,18 @@ test "the browser's own shortcuts don't pull a cord" {
   tab.key_down("a")
   wait(1s)
   expect handle_heights(tab) == [170.0, 170.0, 170.0]
+}
+
+test "no key that the page uses does anything with Ctrl, Alt or Command, in the room or on a cord" {
+  modifier = each("ctrl", "alt", "meta")
+  tab = open_room()
+  for target in [css(".stage"), "Route of the gold cord"] {
+    for key in ["a", "s", "d", "down", "end", "up", "left", "right", "enter", "space"] {
+      tab.press_in(target, "{modifier}+{key}")
+      expect tab.is_disabled("Undo") and tab.is_disabled("Let go")
+      expect tab.attribute("Route of the gold cord", "aria-valuenow") == "1"
+      wait(100ms)
+      expect place_of(tab, ".carriage") == point(370, 200)
+    }
+  }
 }
