@@ -17,8 +17,10 @@ var held = Set<Text>()
 
 fn is_arrow(key: Str) -> Bool { key.starts_with("arrow") }
 
+pub fn is_for_browser(event: KeyEvent) -> Bool { event.ctrl or event.meta or event.alt }
+
 pub fn press(event: KeyEvent) {
-  if event.in_text_field or event.ctrl or event.meta or event.alt { return }
+  if event.in_text_field or is_for_browser(event) { return }
   key = event.key.lower_ascii()
   if is_arrow(key) or Cord.all.any(cord => key == keys_of(cord).0 or key == keys_of(cord).1) {
     event.prevent_default()

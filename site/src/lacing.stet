@@ -1,5 +1,6 @@
 // One cord's column on the threading board: sixty guides, the cord through them and its knot.
 import widgets/list_keys
+import ./keyboard
 import ./rules/rig { Cord }
 import ./rules/route { Guide, JointIndex, Route, joint_count }
 import ./workshop
@@ -70,6 +71,7 @@ pub view Lacing(cord: Cord, path: Route) {
   }
 
   fn press_key(event: KeyEvent) {
+    if keyboard.is_for_browser(event) { return }
     if list_keys.move_for(event.key, :column) is some(move) {
       @cursor = list_keys.item_after(move, @cursor, joint_count, :stop, _ => true) else @cursor
     } else {
