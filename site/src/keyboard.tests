@@ -54,3 +54,15 @@ test "no key that the page uses does anything with Ctrl, Alt or Command, in the 
     }
   }
 }
+
+// While Option is down, a Mac calls the A key "å", so that's the name by which it's let go.
+test "a cord doesn't run on when its key is let go with Option down" {
+  tab = open_room()
+  tab.key_down("a")
+  wait(200ms)
+  tab.key_down("alt")
+  tab.press("å")
+  tab.key_up("alt")
+  wait(3s)
+  expect handle_heights(tab)[0] < 230.0
+}
