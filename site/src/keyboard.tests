@@ -66,3 +66,13 @@ test "a cord doesn't run on when its key is let go with Option down" {
   wait(3s)
   expect handle_heights(tab)[0] < 230.0
 }
+
+test "whichever modifier hides a key's release, nothing goes on moving" {
+  (modifier, key) = (each("alt", "AltGraph", "ctrl", "meta"), each("d", "left"))
+  tab = open_room()
+  tab.key_down(key)
+  wait(100ms)
+  tab.press(modifier)
+  wait(2s)
+  expect handle_heights(tab)[2] < 200.0 and place_of(tab, ".carriage").x > 335.0
+}
