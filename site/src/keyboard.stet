@@ -20,6 +20,9 @@ fn is_arrow(key: Str) -> Bool { key.starts_with("arrow") }
 pub fn is_for_browser(event: KeyEvent) -> Bool { event.ctrl or event.meta or event.alt }
 
 pub fn press(event: KeyEvent) {
+  // While one of these is down, a key that's let go may be reported by another name, or not at all.
+  if event.key is "Alt" | "AltGraph" | "Control" | "Meta" { @held = Set<Text>() }
+
   if event.in_text_field or is_for_browser(event) { return }
   key = event.key.lower_ascii()
   if is_arrow(key) or Cord.all.any(cord => key == keys_of(cord).0 or key == keys_of(cord).1) {
@@ -31,11 +34,7 @@ pub fn press(event: KeyEvent) {
   }
 }
 
-pub fn release(event: KeyEvent) {
-  // A Mac doesn't report the keys that are let go while Command is down.
-  if event.key == "Meta" { @held = Set<Text>() }
-  _ = @held.swap_remove(event.key.lower_ascii())
-}
+pub fn release(event: KeyEvent) { _ = @held.swap_remove(event.key.lower_ascii()) }
 
 // For a control that has its own use for the arrows, which then shouldn't move the carriage too.
 pub fn keep_arrows(event: KeyEvent) {

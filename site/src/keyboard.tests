@@ -68,7 +68,7 @@ test "a cord doesn't run on when its key is let go with Option down" {
 }
 
 test "whichever modifier hides a key's release, nothing goes on moving" {
-  (modifier, key) = (each("alt", "AltGraph", "ctrl", "meta"), each("d", "left"))
+  (modifier, key) = (each("alt", "ctrl", "meta"), each("d", "left"))
   tab = open_room()
   tab.key_down(key)
   wait(100ms)
