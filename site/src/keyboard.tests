@@ -76,3 +76,11 @@ test "whichever modifier hides a key's release, nothing goes on moving" {
   wait(2s)
   expect handle_heights(tab)[2] < 200.0 and place_of(tab, ".carriage").x > 335.0
 }
+
+test "a key pulls no slower on a screen that draws 333 frames a second" {
+  tab = open_room()
+  tab.set_frame_rate(333)
+  tab.key_down("s")
+  wait(1s)
+  expect 360.0 < handle_heights(tab)[1] < 385.0
+}
