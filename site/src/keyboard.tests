@@ -84,3 +84,20 @@ test "a key pulls no slower on a screen that draws 333 frames a second" {
   wait(1s)
   expect 360.0 < handle_heights(tab)[1] < 385.0
 }
+
+test "held keys do as much in a second at any frame rate" {
+  set_time_limit(120s)
+
+  tab = open_room()
+  tab.set_frame_rate(each(30, 60, 144, 250))
+  for key in ["d", "right"] { tab.key_down(key) }
+  wait(1s)
+  for key in ["d", "right"] { tab.key_up(key) }
+  tab.set_frame_rate(20)
+  wait(2s)
+
+  // A press counts as a sixtieth of a second, and the second may gain or lose a frame.
+  seconds = 1.0 + 1.0 / 60.0
+  expect handle_heights(tab)[2].is_near(170.0 + 202.5 * seconds, 202.5 / 30.0)
+  expect place_of(tab, ".carriage").x.is_near(370.0 + 260.0 * seconds, 260.0 / 30.0)
+}
