@@ -15,6 +15,10 @@ pub table keys_of(cord: Cord) -> (Str, Str) {
 
 var held = Set<Text>()
 
+// A pull is a whole number, and a fast screen's frame is worth only one or two, so the rest carries
+// over.
+var spare_pull = 0.0
+
 fn is_arrow(key: Str) -> Bool { key.starts_with("arrow") }
 
 pub fn is_for_browser(event: KeyEvent) -> Bool { event.ctrl or event.meta or event.alt }
@@ -48,9 +52,12 @@ fn axis(forward: Str, backward: Str) -> F64 {
 fn apply_held(seconds: F64) {
   heading = point(axis("arrowright", "arrowleft"), axis("arrowdown", "arrowup"))
   play.steer(play.controls.carriage + heading * (steer_rate * seconds))
+
+  due = @spare_pull + pull_rate * seconds
+  @spare_pull = due - due.round()
   for cord in Cord.all {
     (tighten, loosen) = keys_of(cord)
-    change = (axis(tighten, loosen) * pull_rate * seconds).round().to_int_clamped(-1000, 1000)
+    change = (axis(tighten, loosen) * due.round()).to_int_clamped(-1000, 1000)
     if change != 0 { play.pull(cord, play.controls.pulls[Int(cord)] + change) }
   }
 }
