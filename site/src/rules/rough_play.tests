@@ -1,10 +1,12 @@
 // Plays with the whole room as roughly as a person can, and measures it after every step.
 import random
 import ./contacts { Body, Contact }
+import ./demos { Demo }
 import ./notation
 import ./patterns { Pattern }
 import ./plane { point }
 import ./rig { Pulls, Rig, Spring }
+import ./room
 import ./route { joint_count }
 import ./ruler { Gap }
 import ./world { Controls, World }
@@ -122,4 +124,21 @@ test "a lamp that's crushed between a coil and the floor isn't sunk into" {
 test "a fingertip that's cracked like a whip doesn't go into the floor or the man" {
   (seed, count) = each((5178, 8), (2399, 12))
   expect_sound_play(random_bouts(seed, count))
+}
+
+test "a hat that's hurled high over the walls comes back down in the room" {
+  var demo = Demo(:hat)
+  while not demo.is_over { demo.step() }
+
+  var scene = copy demo.game.scene
+  for bout in [
+    bout_of(Pattern.rusty.rig(), 380, 102, [0, 0, 1000], 121),
+    bout_of(Pattern.elbows.rig(), 360, 70, [500, 0, 0], 96),
+    bout_of(Pattern.swan_neck.rig(), 410, 90, [0, 850, 1000], 2400),
+  ] {
+    for _ in 0..bout.steps { scene.step(bout.setup, bout.controls) }
+  }
+
+  hat = scene.thing(:hat).center
+  expect 0.0 < hat.x < room.wall and 0.0 < hat.y < room.floor
 }
