@@ -1,4 +1,5 @@
 import ./cords { max_tension }
+import ./friction { Push, Touch }
 import ./plane { point }
 import ./rig { standard }
 import ./route { Route, joint_count }
@@ -279,4 +280,22 @@ test "a thing that's dropped on another is stopped by it" {
   }
 
   expect have_met == (upper != lower)
+}
+
+// The fastest is about twice what any search has got the arm to throw.
+test "whatever is thrown, however hard and whichever way, stays between the walls" {
+  set_time_limit(120s)
+
+  (kind, speed) = (each(Kind.all), each(3000.0, 9000.0))
+  normal = plane.rotated(point(0, -1), each(-1.2, -0.4, -0.1, 0.1, 0.4, 1.2))
+  var world = World(), thrown = Thing(kind, point(505, 0))
+  thrown.advance([
+    Touch { point: thrown.center, normal, push: Push(0.0, kind.mass * speed * 240.0, 0.0) },
+  ])
+
+  world.things[Int(kind)] = thrown
+  while world.thing(kind).center.y < 0.0 {
+    world.step(standard, Controls {})
+    expect 0.0 < world.thing(kind).center.x < room.wall
+  }
 }
