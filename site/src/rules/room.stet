@@ -32,11 +32,14 @@ pub const shoulder = Zone { center: point(478, 480), radius: 45.0 }
 pub const itch = Zone { center: point(464, 512), radius: 45.0 }
 pub const within_sipping = Zone { center: point(675, 440), radius: 50.0 }
 
+// There's no ceiling, and the arm can throw a thing thousands of units above the picture.
+const wall_top = -1_000_000.0
+
 // The floor and the two walls are so thick that nothing can be forced through them.
 pub const bounds: List<Capsule> = [
   capsule(-200, floor + 200.0, width, floor + 200.0, 200),
-  capsule(-200, -2000, -200, floor, 200),
-  capsule(wall + 200.0, -2000, wall + 200.0, floor, 200),
+  capsule(-200, wall_top, -200, floor, 200),
+  capsule(wall + 200.0, wall_top, wall + 200.0, floor, 200),
 ]
 
 pub table home_of(kind: Kind) -> Point {
