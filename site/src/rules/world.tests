@@ -299,3 +299,13 @@ test "whatever is thrown, however hard and whichever way, stays between the wall
     expect 0.0 < world.thing(kind).center.x < room.wall
   }
 }
+
+test "a joint that's levered by the rest of a pinned arm doesn't give way at its stop" {
+  var setup = Rig { ..standard, springs: [:pinned; joint_count] }
+  setup.springs[2] = :plain
+  var world = World()
+  for _ in 0..720 {
+    world.step(setup, Controls { carriage: point(860, 286) })
+    expect_sound(world)
+  }
+}
