@@ -85,6 +85,7 @@ fn expect_sound_play(bouts: [Bout]) {
       for gap in gaps { expect gap.width > -6.0 }
       expect_contacts_to_match(gaps, contacts.find(scene.arm, scene.things))
       for i, joint in scene.arm.joints {
+        expect joint.angle.abs() < 1.1
         expect bout.setup.springs[i] != :pinned or joint.angle == before.arm.joints[i].angle
       }
 

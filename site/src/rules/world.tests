@@ -309,3 +309,17 @@ test "a joint that's levered by the rest of a pinned arm doesn't give way at its
     expect_sound(world)
   }
 }
+
+test "every joint's stop bears the carriage and all three cords together" {
+  free = each(0..joint_count)
+  var setup = Rig { routes: [Route.along(:left, 0, 19); 3], springs: [:pinned; joint_count] }
+  setup.springs[free] = :soft
+  var world = World()
+  carriage = point(960, 305)
+  for controls in [Controls { carriage }, Controls { carriage, pulls: [1000; 3] }] {
+    for _ in 0..480 {
+      world.step(setup, controls)
+      expect_sound(world)
+    }
+  }
+}
