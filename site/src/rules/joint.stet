@@ -8,21 +8,24 @@ pub const step_seconds: F64 = 1.0 / 240.0
 
 // A joint meets a stop at this angle, which is in radians.
 pub const max_angle = 0.72
-const stop_stiffness = 30_000_000.0
 
 pub data Joint { angle: F64 = 0.0, spin: F64 = 0.0 }
 
 // How a joint is made. Its `give` is how much spin it gains from a unit of impulse.
-pub data Build { stiffness: F64, damping: F64, give: F64 }
+pub data Build { stiffness: F64, damping: F64, stop_stiffness: F64, give: F64 }
 
 pub spec fn Build.is_ordinary(self) -> Bool {
-  0.0 <= @stiffness <= 1e7 and 0.0 <= @damping <= 1e6 and 1e-5 <= @give <= 1.0
+  0.0 <= @stiffness <= 1e7
+    and 0.0 <= @damping <= 1e6
+    and 0.0 <= @stop_stiffness <= 1e9
+    and 1e-5 <= @give <= 1.0
 }
 
 // The arm tapers, so its joints get softer and lighter toward the fingers.
 pub fn Build.of(index: JointIndex, spring: Spring) -> Build {
   claim if spring == :pinned { result.give == 0.0 } else { 1e-5 <= result.give <= 1.0 }
   claim 0.0 <= result.stiffness <= 1e7 and 0.0 <= result.damping <= 1e6
+  claim 0.0 <= result.stop_stiffness <= 1e9
 
   height = 1.0 - F64(index) / F64(joint_count - 1)
   stiffness = 400_000.0 + 800_000.0 * height * height
@@ -30,6 +33,9 @@ pub fn Build.of(index: JointIndex, spring: Spring) -> Build {
   Build {
     stiffness: stiffness * spring.firmness,
     damping: 0.9 * (stiffness * inertia).sqrt(),
+    // The arm below a joint is a lever on its stop, so the upper stops are the strongest. They grow
+    // with the inertia, which keeps each as stable as the last.
+    stop_stiffness: 30_000_000.0 * inertia / 1800.0,
     give: if spring == :pinned { 0.0 } else { 1.0 / inertia },
   }
 }
@@ -61,6 +67,6 @@ pub fn Joint.swing(edit self, build: Build, twist: F64) {
 
   // The stop is padded, or a cord that's rethreaded while it's taut would slam the joint past it.
   if past_stop * @spin > 0.0 { @spin *= 0.5 }
-  resistance = build.stiffness * @angle + stop_stiffness * past_stop + build.damping * @spin
+  resistance = build.stiffness * @angle + build.stop_stiffness * past_stop + build.damping * @spin
   @spin += (twist - resistance) * build.give * step_seconds
 }

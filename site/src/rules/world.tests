@@ -126,7 +126,8 @@ fn expect_balanced(world: World) -> Int {
     }
 
     stiffness = 400_000.0 + 800_000.0 * (F64(19 - i) / 19.0).powi(2)
-    from_stop = -30_000_000.0 * (joint.angle - joint.angle.clamp(-0.72, 0.72))
+    stop_stiffness = 30_000_000.0 * (1.0 + 16_000.0 / 1800.0 * (F64(19 - i) / 19.0).powi(2))
+    from_stop = -stop_stiffness * (joint.angle - joint.angle.clamp(-0.72, 0.72))
     expect ((from_cords + from_pushes + from_stop) / stiffness).is_near(joint.angle, 0.001)
     if from_pushes.abs() > 5000.0 { pushed_joints += 1 }
   }
