@@ -9,6 +9,7 @@ import ./rig { Pulls, Rig, Spring }
 import ./room
 import ./route { joint_count }
 import ./ruler { Gap }
+import ./senses
 import ./world { Controls, World }
 
 // A threading and a hold on the controls, which are kept for some steps.
@@ -142,4 +143,21 @@ test "a hat that's hurled high over the walls comes back down in the room" {
 
   hat = scene.thing(:hat).center
   expect 0.0 < hat.x < room.wall and 0.0 < hat.y < room.floor
+}
+
+test "a hat that the fingertip is driven into drops off when the cords are let go" {
+  jab = notation.read("lllllllll-rrrrrrrrrrrrrrrrrrrr-mmmmmmmmmmmmmmmmmmrr-hhhhhhhhhphhhohhhhsh")
+    else panic("it's misspelled")
+  var coil = copy jab, scene = World()
+  coil.routes[0] = jab.routes[0].mirrored()
+  for bout in [
+    bout_of(jab, 254, 47, [0, 1000, 560], 190),
+    bout_of(Pattern.rusty.rig(), 952, 295, [0, 0, 959], 342),
+    bout_of(coil, 97, 70, [1000, 1000, 0], 592),
+    bout_of(coil, 800, 100, [0, 0, 0], 1500),
+  ] {
+    for _ in 0..bout.steps { scene.step(bout.setup, bout.controls) }
+  }
+
+  expect not senses.is_gripped(scene, :hat)
 }
