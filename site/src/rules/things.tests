@@ -44,3 +44,5 @@ test "a push under its left side turns a thing clockwise" {
   ])
   expect thing.angle > 0.0
 }
+
+pub fn turned(kind: Kind, center: Point, angle: F64) -> Thing { Thing { kind, center, angle } }

@@ -324,3 +324,38 @@ test "every joint's stop bears the carriage and all three cords together" {
     }
   }
 }
+
+// The places around the fingertip where it's sunk into two of a thing's parts at once.
+fn notched_places(world: World, kind: Kind, angle: F64) -> List<Thing> {
+  var places = List<Thing>()
+  for x in -120..120 by 3 {
+    for y in -120..120 by 3 {
+      thing = things.turned(kind, world.arm.fingertip() + point(F64(x), F64(y)), angle)
+      gaps = thing.shape().map(part => ruler.clearance(part, world.arm.link(19)))
+      if gaps.count(gap => gap < 0.0) >= 2 and gaps.all(gap => gap > -6.0) { places.push(thing) }
+    }
+  }
+
+  places.filter(it => ruler.gaps_under(-6.0, world.arm, [it]).is_empty())
+}
+
+test "nothing sticks to a slack arm, whichever of its notches the fingertip is pushed into" {
+  set_time_limit(240s)
+
+  kind = each(Kind.all)
+  raised = Controls { carriage: point(370, 70) }
+  var slack = World(), tries = 0
+  run(edit slack, standard, raised, 4.0)
+  for eighth in 0..8 {
+    for thing in notched_places(slack, kind, F64(eighth) * 0.785) {
+      var world = copy slack
+      world.things[Int(kind)] = thing
+      run(edit world, standard, raised, 1.0)
+      expect not senses.is_aloft(world, kind)
+      tries += 1
+    }
+  }
+
+  // The soap is all one part.
+  expect tries > 50 or kind == :soap
+}
