@@ -33,7 +33,12 @@ pub fn Kind.outline(self) -> List<Capsule> {
       capsule(-12, -90, 12, -90, 18),
     ]
     :soap => [capsule(-14, 0, 14, 0, 18)]
-    :hat => [disc(0, -10, 27), capsule(-40, 12, 40, 12, 6)]
+    // The crown's sides come straight down to the brim. In a narrower notch, friction would lock a
+    // fingertip in.
+    :hat => [
+      disc(0, -10, 27), capsule(-21, -10, -21, 10, 6), capsule(21, -10, 21, 10, 6),
+      capsule(-40, 12, 40, 12, 6),
+    ]
   }
 }
 
