@@ -161,3 +161,13 @@ test "a hat that the fingertip is driven into drops off when the cords are let g
 
   expect not senses.is_gripped(scene, :hat)
 }
+
+test "a hat that's whirled around in a coil isn't skewered by the fingertip" {
+  var whirl = Pattern.rusty.rig()
+  whirl.routes[0] = whirl.routes[0].mirrored()
+  expect_sound_play([
+    bout_of(Pattern.stiff_fingers.rig(), 175, 215, [1000, 0, 42], 268),
+    bout_of(rig.standard, 473, 299, [0, 627, 290], 373),
+    bout_of(whirl, 333, 88, [300, 888, 930], 401),
+  ])
+}
