@@ -30,6 +30,8 @@ pub type World {
   claim every contact in @contacts { contacts.is_fair(contact, @things) }
   // However fast a link is going, it touches nothing that was over 3 units away as the step began.
   claim every contact in @contacts { not (contact.body is :link(_) and contact.gap > 3.0) }
+  // Nothing is held by being stuck into: surfaces that have sunk in by over 2 units can't grip.
+  claim every contact in @contacts { not (contact.gap < -2.0) or contact.touch.push.rub == 0.0 }
 
 pub fn World.new() -> World {
   World {
