@@ -83,6 +83,7 @@ fn can_meet(body: Body, other: Body) -> Bool {
 
 pub fn find(scratcher: Arm, loose: [Thing]) -> List<Contact> {
   claim every contact in result { is_fair(contact, loose) }
+  claim every contact in result { contact.touch.push.rub == 0.0 }
 
   solids = solids_of(scratcher, loose)
   var found = List<Contact>()

@@ -14,6 +14,7 @@ pub type Push { pub readonly friction: Friction, pub readonly pressure: F64, pub
 // The nearest that these surfaces can come to the pressure and the rub that are asked of them.
 pub fn Push.new(friction: Friction, pressure: F64, rub: F64) -> Push {
   claim result.friction == friction
+  claim if rub == 0.0 { result.rub == 0.0 }
   claim if 0.0 < pressure <= max_pressure { result.pressure == pressure }
   claim if 0.0 < pressure <= max_pressure and rub.abs() <= friction * pressure { result.rub == rub }
 

@@ -45,6 +45,11 @@ spec fn is_same_meeting(a: Contact, b: Contact) -> Bool {
 pub fn solve(edit scratcher: Arm, loose: [Thing], edit found: List<Contact>, earlier: [Contact]) {
   claim differ_only_in_force(found, old found)
   claim scratcher.keeps_locks_of(old scratcher)
+  claim every i, contact in found {
+    if contact.gap < -deep_overlap and old found[i].touch.push.rub == 0.0 {
+      contact.touch.push.rub == 0.0
+    }
+  }
 
   // The joints below the last contact go on curling as if nothing were in the way.
   claim every i in 0..joint_count {
@@ -132,8 +137,10 @@ fn set_push(
   // A thing never feels an early push, so its other contacts mustn't brace it against one.
   claim if old contact.is_early() { identical(trials, old trials) }
 
+  // A deep overlap presses very hard, so its friction would keep it from ever coming apart.
+  grip = if contact.gap < -deep_overlap { 0.0 } else { rub }
   before = contact.touch.force()
-  contact.touch.push = Push(contact.touch.push.friction, pressure, rub)
+  contact.touch.push = Push(contact.touch.push.friction, pressure, grip)
   impulse = (contact.touch.force() - before) * step_seconds
   shove(edit scratcher, edit trials, contact.body, contact.touch.point, impulse)
   if contact.other is :thing(_) and contact.is_early() { return }
