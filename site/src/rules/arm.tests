@@ -92,3 +92,37 @@ test "pulling a handle all the way and letting it go is too gentle to be reined 
     arm.move()
   }
 }
+
+// The claims about this are for an arm that's exactly straight and parked, as only a new one is.
+test "on a bent and moving arm, a pull drives the joints on its route and no others" (
+  setup: Rig,
+  pulls: Pulls,
+) {
+  var arm = Arm(point(0, 0))
+  for _ in 0..60 {
+    arm.steer(point(400, 100))
+    arm.drive(setup, pulls)
+    arm.move()
+  }
+
+  var slack = copy arm, pulled = copy arm
+  slack.drive(setup, [0, pulls[1], pulls[2]])
+  pulled.drive(setup, [1000, pulls[1], pulls[2]])
+  red = setup.routes[0]
+
+  // A short route may already be bent further than a full pull would take it, and a cord can't
+  // push.
+  is_taut = cords.taken_up(red, arm.bends()) < cords.drawn_in(red, 1000)
+  for i, spring in setup.springs {
+    gain = pulled.joints[i].spin - slack.joints[i].spin
+    match if is_taut and i <= red.anchor and spring != :pinned {
+      red.guides[i]
+    } else {
+      Guide.middle
+    } {
+      :left => expect gain > 0.0
+      :middle => expect gain == 0.0
+      :right => expect gain < 0.0
+    }
+  }
+}
