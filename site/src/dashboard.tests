@@ -1,6 +1,12 @@
+import random
 import test_tabs { BrowserTab, css, wait }
 import ./helpers { arm_points, handle_heights, open_room, place_of }
+import ./rules/demos { Demo }
+import ./rules/notation
+import ./rules/patterns
 import ./rules/plane { point }
+import ./rules/rig { Cord, Rig }
+import ./rules/world { Controls, World }
 
 with test_tabs
 
@@ -101,4 +107,72 @@ test "a handle slips on a mostly pinned arm, and a phone's sliders stay where th
     expect readings(tab) == [reading, "slack", "slack"]
     expect tab.bounding_boxes(css(".slider input")) == sliders
   }
+}
+
+// Which cords are slacker than their stretch would make them, worked out afresh from the joints'
+// angles. A full pull draws in 0.66 radians for each joint, and a radian of stretch is a tension of
+// 1,200,000. The tensions come from the angles of a step ago, whose rounding is worth up to 240.
+fn losing_pull(scene: World, setup: Rig) -> List<Bool> {
+  List.filled_by(3, cord => {
+    var stretch = 0.0
+    for i, joint in scene.arm.joints {
+      turn = F64(setup.routes[cord].turn_at(i))
+      angle = joint.angle - joint.spin / 240.0
+      stretch += turn.abs() * 0.66 * F64(scene.pulls[cord]) / 1000.0 - turn * angle
+    }
+
+    scene.pulls[cord] > 0 and stretch * 1_200_000.0 > F64(scene.arm.tensions[cord]) + 250.0
+  })
+}
+
+fn expect_to_show(tab: BrowserTab, losing: List<Bool>) {
+  expect readings(tab).map(it => it.ends_with("% taut, slipping")) == losing
+  expect slip_marks(tab) == losing
+}
+
+// The page's room can't be measured finely enough from its drawing, so a twin is played beside it.
+test "on any threading, a handle is shown slipping exactly when some of its pull is being lost" {
+  set_time_limit(120s)
+
+  seed = each(0..6)
+  var dice = random.new(seed), setup = patterns.tangle(seed), twin = World()
+  for edit spring in setup.springs {
+    spring = if dice.below(6) < seed { :pinned } else { rig.Spring.all[dice.below(3)] }
+  }
+
+  tab = open_room(address: "/?rig={notation.write(setup)}")
+  for _ in 0..3 {
+    var controls = Controls {}
+    for cord in Cord.all {
+      percent = [0, 1 + dice.below(10), 1 + dice.below(100)][dice.below(3)]
+      tab.type("Pull the {cord.name} cord", "{percent}")
+      controls.pulls[Int(cord)] = percent * 10
+    }
+
+    wait(3s)
+    for _ in 0..720 { twin.step(setup, controls) }
+    expect_to_show(tab, losing_pull(twin, setup))
+  }
+}
+
+// The person's own red handle slips all along. The hug's slips for an eighth of a second, as it's
+// first pulled.
+test "a demonstration shows its own handles slipping, and not the person's" {
+  set_time_limit(120s)
+
+  tab = open_room(address: mostly_pinned)
+  tab.type("Pull the red cord", "40")
+  wait(1s)
+  tab.click("The hug")
+  tab.click("Show me")
+  var twin = Demo(:hug)
+  for (frames, is_red_slipping) in [(68, false), (4, true), (4, false)] {
+    wait(50ms * frames)
+    for _ in 0..12 * frames { twin.step() }
+    expect losing_pull(twin.game.scene, twin.rig) == [is_red_slipping, false, false]
+    expect_to_show(tab, [is_red_slipping, false, false])
+  }
+
+  tab.click("Stop")
+  expect_to_show(tab, [true, false, false])
 }
