@@ -44,6 +44,7 @@ view Explanation() {
       <h2>"The pull goes where it can"</h2>
       <p>
         "The softest joints bend most. Block one with a shoulder or a pin, and the cord that it would have taken up bends the others instead."
+        " But a handle can hold only so much. Past that it slips, and the rest of its pull is lost. A lightly pulled handle slips sooner. While one slips, it shows a “!” and its reading says so."
       </p>
     </section>
     <section>

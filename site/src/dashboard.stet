@@ -24,8 +24,9 @@ pub view Dashboard(edit shows_forces: Bool) {
   </div>
 }
 
-fn describe(tension: Tension) -> Text {
-  if tension == 0 { "slack" } else { "{(tension * 100).ceil_div(max_tension)}% taut" }
+fn describe(tension: Tension, is_slipping: Bool) -> Text {
+  if tension == 0 { return "slack" }
+  "{(tension * 100).ceil_div(max_tension)}% taut" + (if is_slipping { ", slipping" } else { "" })
 }
 
 view CordSlider(cord: Cord) {
@@ -35,7 +36,9 @@ view CordSlider(cord: Cord) {
   <div class="slider cord-{cord.name}">
     <b>{cord.label}</b>
     <span class="keys"><kbd>{@keys.0.upper_ascii()}</kbd><kbd>{@keys.1.upper_ascii()}</kbd></span>
-    <span class="tension">{describe(play.scene.arm.tensions[Int(cord)])}</span>
+    <span class="tension">
+      {describe(play.scene.arm.tensions[Int(cord)], play.scene.arm.slips[Int(cord)])}
+    </span>
     <input
       type="range"
       aria-label="Pull the {cord.name} cord"

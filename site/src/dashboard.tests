@@ -109,6 +109,26 @@ test "a handle slips on a mostly pinned arm, and a phone's sliders stay where th
   }
 }
 
+test "the longest reading fits its place and moves no slider, whatever the screen's width" {
+  set_time_limit(120s)
+
+  tab = open_room()
+  widths = [320, 390, 768, 769, 929, 1000, 1090, 1130, 1220, 1280, 1920]
+  var sliders = List<List<test_tabs.BoundingBox>>()
+  for width in widths {
+    tab.resize(width, 800)
+    sliders.push(tab.bounding_boxes(css(".slider input")))
+  }
+
+  pull_and_wait(tab, [("red", 100), ("gold", 100), ("blue", 100)])
+  expect readings(tab) == List.filled(3, "100% taut, slipping")
+  for i, width in widths {
+    tab.resize(width, 800)
+    expect tab.bounding_boxes(css(".slider input")) == sliders[i]
+    expect not tab.overflows_horizontally(css(".slider.cord-gold"))
+  }
+}
+
 // Which cords are slacker than their stretch would make them, worked out afresh from the joints'
 // angles. A full pull draws in 0.66 radians for each joint, and a radian of stretch is a tension of
 // 1,200,000. The tensions come from the angles of a step ago, whose rounding is worth up to 240.

@@ -83,6 +83,7 @@ pub view Stage(shows_forces: Bool) {
           cord={cord}
           pull={play.scene.pulls[Int(cord)]}
           tension={play.scene.arm.tensions[Int(cord)]}
+          is_slipping={play.scene.arm.slips[Int(cord)]}
           carriage={play.scene.arm.carriage()}
         />
       }

@@ -9,5 +9,8 @@
 .lane { fill: transparent }
 .lane, .handle { cursor: ns-resize }
 .knob { fill: var(--cord); stroke: var(--ink); stroke-width: 3; stroke-linejoin: round }
-.chevron { fill: none; stroke: var(--ink); stroke-width: 3.5; stroke-linecap: round; stroke-linejoin: round }
+.chevron, .slip { fill: none; stroke: var(--ink); stroke-width: 3.5; stroke-linecap: round; stroke-linejoin: round }
+.chevron, .slip { pointer-events: none } /* They swap places in the middle of a drag. */
+.skids { stroke: #fffdf6 }
+.exclamation { stroke-width: 6 }
 g:hover > .handle .knob { stroke: #fffdf6 }

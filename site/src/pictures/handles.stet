@@ -30,7 +30,7 @@ pub view HandleBoard() {
   <text class="plaque" x={(room.wall + room.width) / 2.0} y="708">"Pull gently"</text>
 }
 
-pub view Handle(cord: Cord, pull: Pull, tension: Tension, carriage: Point) {
+pub view Handle(cord: Cord, pull: Pull, tension: Tension, is_slipping: Bool, carriage: Point) {
   live x = first_lane + lane_width * (F64(Int(cord)) + 0.5)
   live top = rail_y + 36.0 - 10.0 * F64(Int(cord))
   live start = carriage.x + 5.0 - 5.0 * F64(Int(cord))
@@ -50,7 +50,14 @@ pub view Handle(cord: Cord, pull: Pull, tension: Tension, carriage: Point) {
     <rect class="lane" x={@x - lane_width / 2.0} width={lane_width} height={room.height}/>
     <g class="handle" transform="translate({@x} {handle_y(pull).to_fixed(1)})">
       <path class="knob" d="M-6-30h12q0 14 9 24q7 8 7 17a22 21 0 0 1-44 0q0-9 7-17q9-10 9-24z"/>
-      <path class="chevron" d="M-8 8l8 8 8-8"/>
+      if is_slipping {
+        <g class="slip">
+          <path class="skids" d="M-14-24l-7-5 7-5-7-5 7-5M14-24l7-5-7-5 7-5-7-5"/>
+          <path class="exclamation" d="M0-3v14M0 21v0.1"/>
+        </g>
+      } else {
+        <path class="chevron" d="M-8 8l8 8 8-8"/>
+      }
     </g>
   </g>
 }

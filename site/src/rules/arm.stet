@@ -22,6 +22,8 @@ const max_sweep = 30.0
 pub type Arm {
   pub readonly joints: [Joint; joint_count] = [Joint {}; joint_count],
   pub readonly tensions: [Tension; cord_count] = [0; cord_count],
+  // Whether each cord's handle is slipping.
+  pub readonly slips: [Bool; cord_count] = [false; cord_count],
   // Where each joint is, and then the fingertip. The first is the carriage.
   pub readonly points: [Point; joint_count + 1],
   velocity: Point = point(0, 0),
@@ -89,6 +91,7 @@ pub fn Arm.drive(edit self, rig: Rig, pulls: Pulls) {
   claim every i in 0..joint_count { identical(@joints[i].angle, old @joints[i].angle) }
   claim every i in 0..joint_count { (rig.springs[i] == :pinned) == @is_locked(i) }
   claim @tensions == rig.tensions(pulls, old @bends())
+  claim @slips == rig.slips(pulls, old @bends())
 
   // A straight, still joint starts to turn the way that the cords twist it, and only if they do.
   claim every i in 0..joint_count {
@@ -97,7 +100,9 @@ pub fn Arm.drive(edit self, rig: Rig, pulls: Pulls) {
     }
   }
 
-  @tensions = rig.tensions(pulls, @bends())
+  bends = @bends()
+  @tensions = rig.tensions(pulls, bends)
+  @slips = rig.slips(pulls, bends)
   for i in 0..joint_count {
     build = Build.of(i, rig.springs[i])
     @gives[i] = build.give

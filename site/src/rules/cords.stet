@@ -49,12 +49,27 @@ pub fn slipping_tension(pull: Pull) -> Tension {
   min(pull * 3 * (max_tension / full_pull), max_tension)
 }
 
+// How tight the cord would be if its handle could hold anything. It's negative for a loose cord.
+fn full_tension(route: Route, pull: Pull, bends: Bends) -> Int {
+  (drawn_in(route, pull) - taken_up(route, bends)) * tension_per_tick
+}
+
 pub fn tension(route: Route, pull: Pull, bends: Bends) -> Tension {
   claim if pull == 0 { result == 0 }
   claim (result > 0) == (pull > 0 and taken_up(route, bends) < drawn_in(route, pull))
 
-  stretch = drawn_in(route, pull) - taken_up(route, bends)
-  (stretch * tension_per_tick).clamp(0, slipping_tension(pull))
+  full_tension(route, pull, bends).clamp(0, slipping_tension(pull))
+}
+
+pub fn is_slipping(route: Route, pull: Pull, bends: Bends) -> Bool {
+  // It's pulled at all, and its cord is slacker than the stretch would make it.
+  spec stretch = drawn_in(route, pull) - taken_up(route, bends)
+  claim result == (pull > 0 and tension(route, pull, bends) < stretch * tension_per_tick)
+
+  // So a slack cord is never slipping.
+  claim if result { tension(route, pull, bends) > 0 }
+
+  pull > 0 and full_tension(route, pull, bends) > slipping_tension(pull)
 }
 
 // The twist that one cord gives one joint.
@@ -84,6 +99,19 @@ pub proof fn blocked_joint_passes_on_its_pull(
 
   claim tension(route, pull, held)
     == min(tension(route, pull, free) + spare * tension_per_tick, slipping_tension(pull))
+}
+
+// No pull is lost in secret. However many joints are held back on a taut cord, either all that they
+// don't take up goes to tighten it, or its handle is said to be slipping, and never both.
+pub proof fn pull_is_passed_on_or_slips(route: Route, pull: Pull, free: Bends, held: Bends) {
+  require tension(route, pull, free) > 0
+
+  spec spare = taken_up(route, free) - taken_up(route, held)
+
+  require spare > 0
+
+  claim is_slipping(route, pull, held)
+    != (tension(route, pull, held) == tension(route, pull, free) + spare * tension_per_tick)
 }
 
 // However many joints are held back, the rest are never pulled less for it.

@@ -21,3 +21,16 @@ test "a handle slips before its cord gets too tight" {
   expect tension(top_four, 100, [-30_000; joint_count]) == 450_000
   expect tension(top_four, 1000, straight) == 1_500_000
 }
+
+test "a handle that holds just all that it can isn't slipping yet" {
+  var bends = straight
+  bends[0] = -11_100
+  expect tension(top_four, 100, bends) == 450_000 and not is_slipping(top_four, 100, bends)
+  bends[0] = -11_101
+  expect tension(top_four, 100, bends) == 450_000 and is_slipping(top_four, 100, bends)
+}
+
+test "a handle that's let go isn't slipping, however far the arm is bent away from it" {
+  expect not is_slipping(top_four, 0, [-30_000; joint_count])
+  expect is_slipping(top_four, 1, [-30_000; joint_count])
+}

@@ -43,6 +43,19 @@ pub fn Rig.tensions(self, pulls: Pulls, bends: Bends) -> [Tension; cord_count] {
   tensions
 }
 
+pub fn Rig.slips(self, pulls: Pulls, bends: Bends) -> [Bool; cord_count] {
+  claim every cord in 0..cord_count {
+    result[cord] == cords.is_slipping(@routes[cord], pulls[cord], bends)
+  }
+
+  var slips = [false; cord_count]
+  for cord in 0..cord_count {
+    slips[cord] = cords.is_slipping(@routes[cord], pulls[cord], bends)
+  }
+
+  slips
+}
+
 // The twist that the three cords together give one joint.
 pub fn Rig.twist(self, tensions: [Tension; cord_count], joint: JointIndex) -> Int {
   claim result

@@ -87,8 +87,10 @@ pub fn World.step(edit self, rig: Rig, controls: Controls) {
     thing.rises_only_if_held(old @things[index], contacts.touches_on(index, @contacts))
   }
 
-  // Each cord is as tight as its own handle and the joints on its own route make it.
+  // Each cord is as tight as its own handle and the joints on its own route make it, and whether
+  // that handle is slipping is judged from the same pull and the same bends.
   claim @arm.tensions == rig.tensions(@pulls, old @arm.bends())
+  claim @arm.slips == rig.slips(@pulls, old @arm.bends())
   claim every cord in 0..cord_count {
     @pulls[cord] == eased(old @pulls[cord], controls.pulls[cord])
   }
