@@ -54,6 +54,16 @@ pub fn laced(tab: BrowserTab, cord: Str) -> Text {
     .join("")
 }
 
+// All three routes, as a link writes them.
+pub fn routes_of(tab: BrowserTab) -> Text {
+  ["red", "gold", "blue"].map(cord => laced(tab, cord)).join("-")
+}
+
+pub fn choose(tab: BrowserTab, pattern: Str) {
+  tab.click("Patterns")
+  tab.click(pattern)
+}
+
 // Drags the carriage to a place, and waits for the arm to get there.
 pub fn move_arm(tab: BrowserTab, x: F64, y: F64, time: Duration) {
   drag_in(tab, "#room", place_of(tab, ".carriage"), point(x, y))

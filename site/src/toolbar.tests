@@ -1,12 +1,7 @@
-import test_tabs { BrowserTab, css }
-import ./helpers { laced, open_room }
+import test_tabs { css }
+import ./helpers { choose, laced, open_room }
 
 with test_tabs
-
-fn choose(tab: BrowserTab, pattern: Str) {
-  tab.click("Patterns")
-  tab.click(pattern)
-}
 
 test "a pattern rethreads all three cords, lasts through a reload and can be undone" {
   tab = open_room()
