@@ -1,4 +1,5 @@
 // A link either opens the sender's threading, or says that it couldn't.
+import random
 import test_tabs { BrowserTab, css, open_tab, wait }
 import ./helpers { choose, open_room, routes_of }
 import ./rules/patterns { Pattern }
@@ -37,4 +38,46 @@ test "an empty or cut-off link is damaged, but not one that still spells a threa
   tab = open_tab(address)
   expect tab.is_visible(notice) == is_damaged
   expect tab.stored_keys(:local).is_empty()
+}
+
+// Cuts the text short, or loses, changes or adds one character.
+fn garbled(text: Str, seed: Int) -> Text {
+  var dice = random.new(seed)
+  at = dice.below(text.size)
+  stray = ["l", "r", "o", "x", "L", "-", "."][dice.below(7)]
+  match seed % 4 {
+    0 => "{text[..at]}"
+    1 => "{text[..at]}{text[at + 1..]}"
+    2 => "{text[..at]}{stray}{text[at + 1..]}"
+    else => "{text[..at]}{stray}{text[at..]}"
+  }
+}
+
+// The routes that a link spells, if it spells a threading.
+fn spelled_routes(text: Str) -> Text? {
+  parts = text.split('-').list()
+  is_spelled = 3 <= parts.size <= 4
+    and parts[..3].all(it => 1 <= it.size <= 20 and it.bytes.all(c => c is 'l' | 'm' | 'r'))
+    and parts[3..].all(it => it.size == 20 and it.bytes.all(c => c is 'o' | 's' | 'h' | 'p'))
+  if is_spelled { parts[..3].join("-") } else { none }
+}
+
+fn all_saved(tab: BrowserTab) -> List<(Text, Text?)> {
+  tab.stored_keys(:local).map(key => (key, tab.stored(:local, key)))
+}
+
+test "however a link is garbled, it opens what it spells or gives the notice, and saves nothing" {
+  set_time_limit(120s)
+
+  pattern = each(Pattern.swan_neck, Pattern.rusty)
+  tab = open_tab("/")
+  choose(tab, "Serpent")
+  saved = all_saved(tab)
+  for seed in 0..12 {
+    link = garbled(pattern.notes, seed)
+    tab.visit("/?rig={link}")
+    expect tab.is_visible(notice) == (spelled_routes(link) is none)
+    expect routes_of(tab) == (spelled_routes(link) else Pattern.serpent.notes)
+    expect all_saved(tab) == saved
+  }
 }
