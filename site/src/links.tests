@@ -40,6 +40,35 @@ test "an empty or cut-off link is damaged, but not one that still spells a threa
   expect tab.stored_keys(:local).is_empty()
 }
 
+test "the notice is in view on any screen, even one that's scrolled, until it's dismissed" {
+  set_time_limit(120s)
+
+  (width, height, button) = each((1280, 800, "OK"), (390, 800, "Dismiss"), (740, 360, "OK"))
+  tab = open_room(address: "/?rig=rrrr-llxl-mm")
+  tab.resize(width, height)
+  for control in ["Show me", "Spring 20: plain"] {
+    tab.focus(control)
+    wait(500ms)
+    box = tab.bounding_box(css(".toast"))
+    expect tab.is_visible(notice)
+    expect 0.0 <= box.x and box.x + box.width <= F64(width)
+    expect 0.0 <= box.y and box.y + box.height <= F64(height)
+  }
+
+  tab.click(button)
+  wait(500ms)
+  expect not tab.is_visible(notice) and tab.stored_keys(:local).is_empty()
+}
+
+test "a change in another tab ends the notice, and undoing that doesn't bring it back" {
+  (visitor, own) = (open_tab("/?rig=rrrr-ll"), open_tab("/"))
+  expect visitor.is_visible(notice) and not own.is_visible(notice)
+  choose(own, "Serpent")
+  expect routes_of(visitor) == Pattern.serpent.notes and not visitor.is_visible(notice)
+  own.click("Undo")
+  expect routes_of(visitor) == Pattern.standard.notes and not visitor.is_visible(notice)
+}
+
 // Cuts the text short, or loses, changes or adds one character.
 fn garbled(text: Str, seed: Int) -> Text {
   var dice = random.new(seed)

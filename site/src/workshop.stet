@@ -1,6 +1,7 @@
 // How the arm is rigged now, and the changes that a person makes to that.
 import router
 import storage
+import widgets/toasts
 import ./rules/notation
 import ./rules/notebook { Notebook }
 import ./rules/rig { Cord, Rig }
@@ -38,6 +39,26 @@ fn update_address() {
   } else if router.query("rig") is not none {
     router.replace("?")
   }
+}
+
+live is_link_damaged = router.query("rig") is some(text) and notation.read(text) is none
+
+// Of the toasts, only one with a button goes when its task is stopped.
+task warn_of_damaged_link {
+  run while @is_link_damaged
+
+  notice = "That link is damaged, so this is your own threading."
+  _ = await toasts.show_with_button(notice, "OK", kind: :warning, duration: 0s)
+}
+
+var opening_rig = @finished
+
+// A change takes a damaged link out of the address, and so ends its notice, even if it's made in
+// another tab.
+task forget_damaged_link {
+  run while @is_link_damaged and @finished != @opening_rig
+
+  update_address()
 }
 
 pub fn finish_change() {
