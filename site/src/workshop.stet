@@ -29,7 +29,7 @@ live finished = @linked else @saved.value.latest
 var draft: Rig? = none
 
 pub live setup = @draft else @finished
-pub live can_undo = @saved.value.can_undo() or @finished != @saved.value.latest
+pub live can_undo = @saved.value.can_undo(@finished)
 
 // A link would hide the rig that has just been saved. If the save failed, a link is all that can
 // carry that rig through a reload.
@@ -75,7 +75,8 @@ pub fn finish_change() {
 
 pub fn undo_change() {
   finish_change()
-  if @finished == @saved.value.latest { @saved.change(it => it.undo()) }
+  shown = copy @finished
+  @saved.change(it => it.undo(shown))
   update_address()
 }
 
