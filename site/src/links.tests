@@ -20,8 +20,9 @@ test "a damaged link shows your own threading, and says so until that changes" {
   wait(1m)
   choose(tab, "Serpent")
   expect tab.is_visible(notice)
-  tab.click("Undo")
-  expect routes_of(tab) == Pattern.standard.notes and not tab.is_visible(notice)
+  (button, pattern) = each(("Undo", Pattern.standard), ("Redo", Pattern.swan_neck))
+  tab.click(button)
+  expect routes_of(tab) == pattern.notes and not tab.is_visible(notice)
 }
 
 test "an empty or cut-off link is damaged, but not one that still spells a threading" {
@@ -100,7 +101,8 @@ test "however a link is garbled, it opens what it spells or gives the notice, an
 
   pattern = each(Pattern.swan_neck, Pattern.rusty)
   tab = open_tab("/")
-  choose(tab, "Serpent")
+  for name in ["Serpent", "Three elbows"] { choose(tab, name) }
+  tab.click("Undo")
   saved = all_saved(tab)
   for seed in 0..12 {
     link = garbled(pattern.notes, seed)

@@ -46,6 +46,15 @@ pub view Toolbar() {
     </button>
     <button
       class="small ghost icon"
+      aria-label="Redo"
+      data-tip="Redo"
+      disabled={not workshop.can_redo}
+      on.click={workshop.redo_change()}
+    >
+      <Icon name={icons.redo_2}/>
+    </button>
+    <button
+      class="small ghost icon"
       aria-label="Copy a link"
       data-tip="Copy a link to this threading"
       on.click={copy_link()}

@@ -30,6 +30,7 @@ var draft: Rig? = none
 
 pub live setup = @draft else @finished
 pub live can_undo = @saved.value.can_undo(@finished)
+pub live can_redo = @saved.value.can_redo(@finished)
 
 // A link would hide the rig that has just been saved. If the save failed, a link is all that can
 // carry that rig through a reload.
@@ -77,6 +78,13 @@ pub fn undo_change() {
   finish_change()
   shown = copy @finished
   @saved.change(it => it.undo(shown))
+  update_address()
+}
+
+pub fn redo_change() {
+  finish_change()
+  shown = copy @finished
+  @saved.change(it => it.redo(shown))
   update_address()
 }
 
