@@ -1,10 +1,20 @@
 import widgets/toasts
 import widgets/tooltips
 import ./board { Board }
+import ./checklist
 import ./dashboard { Dashboard }
 import ./job_card { JobCard }
 import ./keyboard
 import ./stage { Stage }
+import ./workshop
+
+// Nothing else saves, so the code that opens a link can't.
+claim never uses Storage.set except [
+  workshop.finish_change,
+  workshop.undo_change,
+  workshop.redo_change,
+  checklist.tick,
+]
 
 view Page() {
   var shows_forces = false
