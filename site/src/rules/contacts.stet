@@ -11,8 +11,11 @@ import ./things { Thing }
 const margin = 3.0
 
 pub const carriage_radius = 22.0
+pub const bell_radius = 18.0
 
-pub type Body = link(JointIndex) | thing(Int) | man | stand | bounds
+const man_friction = 0.3
+
+pub type Body = link(JointIndex) | thing(Int) | man | stand | bounds | bell(Int)
 
 // `touch` is as `body` feels it. The key names the same contact from one step to the next.
 pub data Contact { key: Int, body: Body, other: Body, gap: F64, touch: Touch }
@@ -48,7 +51,7 @@ fn solid(body: Body, shape: Capsule, friction: Friction, speed: F64 = 0.0) -> So
 }
 
 // The links come first, so a contact that involves the arm always has a link as its `body`.
-fn solids_of(scratcher: Arm, loose: [Thing]) -> List<Solid> {
+fn solids_of(scratcher: Arm, loose: [Thing], bells: [Point]) -> List<Solid> {
   claim every part in result { grips_within_surface(part.body, part.friction, loose) }
 
   housing = plane.disc(scratcher.carriage().x, scratcher.carriage().y, carriage_radius)
@@ -65,9 +68,13 @@ fn solids_of(scratcher: Arm, loose: [Thing]) -> List<Solid> {
     }
   }
 
-  for part in room.man { solids.push(solid(:man, part, 0.3)) }
+  for part in room.man { solids.push(solid(:man, part, man_friction)) }
   for part in room.stands { solids.push(solid(:stand, part, 0.9)) }
   for part in room.bounds { solids.push(solid(:bounds, part, 0.5)) }
+  for index, bell in bells {
+    solids.push(solid(:bell(index), plane.disc(bell.x, bell.y, bell_radius), man_friction))
+  }
+
   solids
 }
 
@@ -81,11 +88,11 @@ fn can_meet(body: Body, other: Body) -> Bool {
   }
 }
 
-pub fn find(scratcher: Arm, loose: [Thing]) -> List<Contact> {
+pub fn find(scratcher: Arm, loose: [Thing], bells: [Point] = []) -> List<Contact> {
   claim every contact in result { is_fair(contact, loose) }
   claim every contact in result { contact.touch.push.rub == 0.0 }
 
-  solids = solids_of(scratcher, loose)
+  solids = solids_of(scratcher, loose, bells)
   var found = List<Contact>()
   for i, first in solids {
     for j in i + 1..solids.size {

@@ -33,6 +33,18 @@ test "the arm grips each thing as well as that thing's surface allows" {
   expect_friction(find(Arm(point(300, 70)), [Thing(kind, point(335, 300))]), friction)
 }
 
+test "a bell is 36 across, and is solid to the arm and to things, with the man's friction" {
+  bells = [point(700, 100), point(330, 260)]
+  by_arm = find(Arm(point(300, 70)), [], bells: bells)
+  expect_friction(by_arm, 0.3)
+  expect by_arm.all(it => it.other == :bell(1))
+
+  // The link above it has a radius of 10.92.
+  expect by_arm.any(it => it.body == :link(9) and it.gap.is_near(30.0 - 18.0 - 10.92, 1e-6))
+  expect_friction(find(Arm(far_above), [Thing(:hat, point(700, 64))], bells: bells), 0.3)
+  expect_friction(find(Arm(far_above), [Thing(:soap, point(700, 64))], bells: bells), 0.05)
+}
+
 test "of two surfaces, the more slippery sets the friction" {
   hat = Thing(:hat, point(300, 300))
   expect_friction(find(Arm(far_above), [hat, Thing(:soap, point(300, 245))]), 0.05)

@@ -9,7 +9,7 @@ import ./things { Thing }
 
 pub data Part { body: Body, shape: Capsule }
 
-pub fn parts_of(scratcher: Arm, loose: [Thing]) -> List<Part> {
+pub fn parts_of(scratcher: Arm, loose: [Thing], bells: [Point]) -> List<Part> {
   carriage = scratcher.carriage()
   var parts: List<Part> = [Part { body: :link(0), shape: plane.disc(carriage.x, carriage.y, 22) }]
   for link in 0..joint_count {
@@ -23,6 +23,10 @@ pub fn parts_of(scratcher: Arm, loose: [Thing]) -> List<Part> {
   for shape in room.man { parts.push(Part { body: :man, shape }) }
   for shape in room.stands { parts.push(Part { body: :stand, shape }) }
   for shape in room.bounds { parts.push(Part { body: :bounds, shape }) }
+  for index, bell in bells {
+    parts.push(Part { body: :bell(index), shape: plane.disc(bell.x, bell.y, 18) })
+  }
+
   parts
 }
 
@@ -64,8 +68,8 @@ expect clearance(plane.capsule(-50, 0, 50, 0, 1), plane.capsule(0, -50, 0, 50, 2
 pub data Gap { body: Body, other: Body, width: F64 }
 
 // Every pair of parts that are solid to each other and less than `limit` apart.
-pub fn gaps_under(limit: F64, scratcher: Arm, loose: [Thing]) -> List<Gap> {
-  parts = parts_of(scratcher, loose)
+pub fn gaps_under(limit: F64, scratcher: Arm, loose: [Thing], bells: [Point] = []) -> List<Gap> {
+  parts = parts_of(scratcher, loose, bells)
   var gaps = List<Gap>()
   for i, a in parts {
     for b in parts[i + 1..] {

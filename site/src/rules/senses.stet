@@ -68,6 +68,15 @@ pub fn is_hand_on(scene: World, zone: Zone) -> Bool {
   scene.contacts.any(it => presses_in(it, zone, first_finger))
 }
 
+// Only the arm rings a bell. A thing that leans on one doesn't, even if the arm is pushing it.
+pub fn is_ringing(scene: World, bell: Int) -> Bool {
+  claim result == any contact in scene.contacts {
+    contact.presses_on(:bell(bell)) and contact.body is :link(_)
+  }
+
+  scene.contacts.any(it => it.is_pressed() and it.body is :link(_) and it.other == :bell(bell))
+}
+
 // How far the fingers slid over the man in the last step, inside a zone.
 pub fn scratching(scene: World, zone: Zone) -> F64 {
   claim result == 0.0 or is_hand_on(scene, zone)

@@ -18,6 +18,8 @@ pub data Controls { pulls: Pulls = [0; cord_count], carriage: Point = room.carri
 pub type World {
   pub readonly arm: Arm,
   pub readonly things: List<Thing>,
+  // The centers of a puzzle's doorbells.
+  pub readonly bells: List<Point> = [],
   pub readonly pulls: Pulls = [0; cord_count],
   pub readonly contacts: List<Contact> = [],
   // The solver's last answer, which has the early contacts too.
@@ -33,11 +35,8 @@ pub type World {
   // Nothing is held by being stuck into: surfaces that have sunk in by over 2 units can't grip.
   claim every contact in @contacts { not (contact.gap < -2.0) or contact.touch.push.rub == 0.0 }
 
-pub fn World.new() -> World {
-  World {
-    arm: Arm(room.carriage_home),
-    things: Kind.all.map(kind => Thing(kind, room.home_of(kind))),
-  }
+pub fn World.new(carriage: Point = room.carriage_home, bells: [Point] = []) -> World {
+  World { arm: Arm(carriage), things: Kind.all.map(kind => Thing(kind, room.home_of(kind))), bells }
 }
 
 pub fn World.thing(self, kind: Kind) -> Thing {
@@ -82,6 +81,9 @@ pub fn World.step(edit self, rig: Rig, controls: Controls) {
     }
   }
 
+  // The bells stay where they were hung.
+  claim identical(@bells, old @bells)
+
   // A thing is lifted by the contacts that the room reports, and by nothing else.
   claim every index, thing in @things {
     thing.rises_only_if_held(old @things[index], contacts.touches_on(index, @contacts))
@@ -100,7 +102,7 @@ pub fn World.step(edit self, rig: Rig, controls: Controls) {
   @arm.drive(rig, @pulls)
   @arm.rein_in()
 
-  var found = contacts.find(@arm, @things)
+  var found = contacts.find(@arm, @things, bells: @bells)
   solver.solve(edit @arm, @things, edit found, @solved)
   @contacts = found.filter(contact => not contact.is_early())
   @solved = found
