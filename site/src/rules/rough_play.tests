@@ -5,6 +5,7 @@ import ./demos { Demo }
 import ./notation
 import ./patterns { Pattern }
 import ./plane { point }
+import ./puzzle { Layout, spot }
 import ./rig { Pulls, Rig, Spring }
 import ./room
 import ./route { joint_count }
@@ -46,6 +47,8 @@ fn stands_for(found: Body, measured: Body) -> Bool {
 
 fn expect_contacts_to_match(gaps: [Gap], found: [Contact]) {
   for gap in gaps {
+    // A bell may hang right beside a wall, and neither of those moves.
+    if gap.body == :bounds and gap.other is :bell(_) { continue }
     expect gap.width >= 3.0 or found.any(it => {
       stands_for(it.body, gap.body)
         and stands_for(it.other, gap.other)
@@ -76,15 +79,16 @@ fn expect_no_push_from_afar(before: World, after: World, gaps: [Gap]) {
   }
 }
 
-fn expect_sound_play(bouts: [Bout]) {
-  var scene = World(), earlier_gaps = ruler.gaps_under(3.1, scene.arm, scene.things)
+fn expect_sound_play(bouts: [Bout], start: World = World()) {
+  var scene = copy start
+  var earlier_gaps = ruler.gaps_under(3.1, scene.arm, scene.things, bells: scene.bells)
   for bout in bouts {
     for _ in 0..bout.steps {
       before = copy scene
       scene.step(bout.setup, bout.controls)
-      gaps = ruler.gaps_under(3.1, scene.arm, scene.things)
+      gaps = ruler.gaps_under(3.1, scene.arm, scene.things, bells: scene.bells)
       for gap in gaps { expect gap.width > -6.0 }
-      expect_contacts_to_match(gaps, contacts.find(scene.arm, scene.things))
+      expect_contacts_to_match(gaps, contacts.find(scene.arm, scene.things, bells: scene.bells))
       for i, joint in scene.arm.joints {
         expect joint.angle.abs() < 1.1
         expect bout.setup.springs[i] != :pinned or joint.angle == before.arm.joints[i].angle
@@ -100,6 +104,37 @@ test "in rough play, solids push when they meet and not before, and nothing sink
   set_time_limit(240s)
 
   expect_sound_play(random_bouts(seed, 4))
+}
+
+// Bells are hung at random within the arm's reach, wherever the rules allow, until there are six.
+fn random_puzzle(seed: Int) -> Layout {
+  var dice = random.new(seed), layout = Layout { carriage: spot(0, 0), bells: [] }
+  while layout.bells.size < 6 {
+    var next = copy layout
+    if next.bells.is_empty() {
+      next.carriage = spot(60 + dice.below(901), 70 + dice.below(236))
+    }
+
+    next.bells.push(
+      spot(next.carriage.x - 200 + dice.below(401), next.carriage.y + dice.below(380))
+    )
+    if next.fault() is none { layout = next }
+  }
+
+  layout
+}
+
+fn expect_sound_puzzle(seed: Int) {
+  layout = random_puzzle(seed)
+  var bouts = random_bouts(seed, 3)
+  for edit bout in bouts { bout.controls.carriage = layout.carriage.point() }
+  expect_sound_play(bouts, start: layout.scene())
+}
+
+test "in rough play among bells, they push when they're met, and nothing sinks in" (seed: u32) {
+  set_time_limit(240s)
+
+  expect_sound_puzzle(seed)
 }
 
 fn bout_of(setup: Rig, x: F64, y: F64, pulls: Pulls, steps: Int) -> Bout {
