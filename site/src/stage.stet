@@ -47,7 +47,7 @@ fn drag(event: PointerEvent) {
 
 fn release(event: PointerEvent) { _ = @holds.swap_remove(event.id) }
 
-live remark = play.shown.talk.current(checklist.chosen)
+live remark = play.shown.talk.current(:asking(checklist.chosen))
 live mood = @remark.map(remarks.mood_of) else :calm
 
 pub view Stage(shows_forces: Bool) {

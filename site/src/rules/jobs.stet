@@ -58,6 +58,11 @@ pub spec fn is_being_done(job: Job, scene: World) -> Bool {
   }
 }
 
+// What one step adds to the progress of a pose.
+pub fn pose_gain(is_held: Bool) -> F64 {
+  if is_held { step_seconds / hold_seconds } else { -2.0 * step_seconds / hold_seconds }
+}
+
 // How far along a job is after one more step, from 0 to 1. Scratching adds up, but a pose that's
 // dropped soon loses what it had earned.
 pub fn advanced(job: Job, share: F64, scene: World) -> F64 {
@@ -80,10 +85,8 @@ pub fn advanced(job: Job, share: F64, scene: World) -> F64 {
   if share >= 1.0 { return 1.0 }
   gain = if job == :itch {
     senses.scratching(scene, room.itch) / scratch_length
-  } else if is_posed(job, scene) {
-    step_seconds / hold_seconds
   } else {
-    -2.0 * step_seconds / hold_seconds
+    pose_gain(is_posed(job, scene))
   }
 
   (share + gain).clamp(0.0, 1.0)

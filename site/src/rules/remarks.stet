@@ -16,6 +16,8 @@ pub type Remark =
   | scratched
   | prodded
   | leaned_on
+  | expecting
+  | rung_for
 
 // The two lines of his speech bubble.
 pub table words(remark: Remark) -> (Str, Str) {
@@ -42,12 +44,14 @@ pub table words(remark: Remark) -> (Str, Str) {
   :scratched        => ("Ooh. Yes.", "Just there.")
   :prodded          => ("That is my face.", "An easy mistake.")
   :leaned_on        => ("Do make yourself", "comfortable.")
+  :expecting        => ("I do like a doorbell", "that makes no noise.")
+  :rung_for         => ("Ah, company at last.", "I shan't get up.")
 }
 
 pub table mood_of(remark: Remark) -> Mood {
-  :thanking(_) or :scratched => :blissful
-  :dropped(_) or :prodded    => :startled
-  else                       => :calm
+  :thanking(_) or :scratched or :rung_for => :blissful
+  :dropped(_) or :prodded                 => :startled
+  else                                    => :calm
 }
 
 // He finishes a remark before he starts another, and then its bubble stays a little longer.
@@ -58,9 +62,9 @@ pub type Talk { said: List<Remark> = [], seconds_since: F64 = bubble_seconds }
 
 pub fn Talk.new() -> Talk { Talk {} }
 
-// Until something happens, he's asking for the job that's chosen.
-pub fn Talk.current(self, chosen: Job) -> Remark? {
-  latest = @said.last() else return :asking(chosen)
+// Until something happens, he's making his `opening` remark.
+pub fn Talk.current(self, opening: Remark) -> Remark? {
+  latest = @said.last() else return opening
   if @seconds_since < bubble_seconds { latest } else { none }
 }
 

@@ -4,7 +4,10 @@ import ./demos { Demo }
 fn commentary(job: Job) -> List<Remark> {
   var demo = Demo(job), heard = List<Remark>()
   while not demo.is_over {
-    if demo.game.talk.current(job) is some(remark) and heard.last() != remark { heard.push(remark) }
+    if demo.game.talk.current(:asking(job)) is some(remark) and heard.last() != remark {
+      heard.push(remark)
+    }
+
     demo.step()
   }
 
