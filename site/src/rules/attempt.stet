@@ -1,4 +1,5 @@
 // A puzzle's room, and how near it is to being solved. It has no jobs, and takes no steering.
+import ./challenges { Challenge }
 import ./jobs
 import ./puzzle { Puzzle }
 import ./remarks { Talk }
@@ -6,7 +7,11 @@ import ./rig { Pulls, Rig }
 import ./senses
 import ./world { Controls, World }
 
+// Where a puzzle came from, which decides what solving it earns.
+pub type Source = supplied(Challenge) | own | shared
+
 pub type Attempt {
+  pub readonly source: Source,
   pub readonly puzzle: Puzzle,
   pub readonly scene: World,
   pub readonly talk: Talk = Talk(),
@@ -17,10 +22,10 @@ pub type Attempt {
   claim @scene.bells.size == @puzzle.layout.bells.size
   claim every i, bell in @puzzle.layout.bells { identical(@scene.bells[i], bell.point()) }
 
-pub fn Attempt.new(puzzle: Puzzle) -> Attempt {
-  claim result.puzzle == puzzle and result.share == 0.0
+pub fn Attempt.new(source: Source, puzzle: Puzzle) -> Attempt {
+  claim result.source == source and result.puzzle == puzzle and result.share == 0.0
 
-  Attempt { puzzle, scene: puzzle.layout.scene() }
+  Attempt { source, puzzle, scene: puzzle.layout.scene() }
 }
 
 pub fn Attempt.is_solved(self) -> Bool { @share >= 1.0 }
@@ -56,7 +61,7 @@ fn is_all_ringing(scene: World) -> Bool {
 }
 
 pub fn Attempt.step(edit self, rig: Rig, pulls: Pulls) {
-  claim @puzzle == old @puzzle
+  claim @source == old @source and @puzzle == old @puzzle
 
   // A puzzle is solved only with the arm on all its bells together, and then stays solved.
   claim if @is_solved() and not old @is_solved() { @has_arm_on_every_bell() }

@@ -2,7 +2,7 @@ import ./puzzle { Layout, Spot, spot }
 import ./notation
 
 fn attempt_at(bells: List<Spot>) -> Attempt {
-  Attempt(Puzzle(Layout { carriage: spot(370, 70), bells }))
+  Attempt(:own, Puzzle(Layout { carriage: spot(370, 70), bells }))
 }
 
 fn hold(edit trying: Attempt, setup: Rig, pulls: Pulls, steps: Int) {

@@ -1,0 +1,73 @@
+// The five puzzles that come with the page, easiest first, and a way to solve each.
+import ./attempt { Attempt }
+import ./joint { step_seconds }
+import ./notation
+import ./patterns { Pattern }
+import ./puzzle { Layout, Puzzle, Spot, spot }
+import ./rig { Cord, Pulls, Rig }
+
+pub table Challenge | title: Str  | hint: Str {
+  ding              | "Ding"      | "Press the bell with the arm, and keep it there. On Standard, one cord curls the hand that way."
+  ding_dong         | "Ding-dong" | "Both must ring at once, so the arm has to snake between them. One of the patterns does that."
+  elbow             | "Elbow"     | "No pattern will do. Lean a few joints left, bend the next ones right, and leave the rest straight."
+  slalom            | "Slalom"    | "Thread one cord left, then right, then left again. Each bell that blocks it passes the pull on."
+  peal              | "Full peal" | "Use two cords: one to tuck the top half around three bells, and one to hook the rest around two."
+}
+
+pub fn Challenge.puzzle(self) -> Puzzle {
+  (carriage, bells): (Spot, List<Spot>) = match self {
+    :ding => (spot(400, 70), [spot(330, 350)])
+    :ding_dong => (spot(800, 70), [spot(755, 273), spot(851, 379)])
+    :elbow => (spot(760, 70), [spot(708, 189), spot(904, 235)])
+    :slalom => (spot(370, 70), [spot(309, 140), spot(289, 235), spot(413, 304)])
+    :peal => (
+      spot(850, 70),
+      [spot(811, 110), spot(786, 177), spot(802, 249), spot(900, 253), spot(892, 318)],
+    )
+  }
+
+  Puzzle(Layout { carriage, bells }) catch _ { panic("a challenge is against the rules") }
+}
+
+// A threading, and how far to pull its cords.
+table solution(challenge: Challenge) -> (Str, Pulls) {
+  :ding      => (Pattern.standard.notes, [0, 400, 0])
+  :ding_dong => (Pattern.serpent.notes, [450, 0, 0])
+  :elbow     => ("lllrrrrrrr-m-m", [550, 0, 0])
+  :slalom    => ("lllllrrrrrrrrllllllr-m-m", [500, 0, 0])
+  :peal      => ("llllrrrrrrr-mmmmmmmmmmmrrlllllll-m", [700, 700, 0])
+}
+
+// There's time to look at the board before the pull, and at the arm after it.
+const looking_seconds = 1.5
+const playing_seconds = 7.0
+
+// A demonstration of a puzzle.
+pub type Walkthrough {
+  pub readonly rig: Rig,
+  pub readonly attempt: Attempt,
+  pulls: Pulls,
+  seconds_in: F64 = 0.0,
+}
+
+pub fn Walkthrough.new(challenge: Challenge) -> Walkthrough {
+  (notes, pulls) = solution(challenge)
+  Walkthrough {
+    rig: notation.read(notes) else panic("a solution is misspelled"),
+    attempt: Attempt(:supplied(challenge), challenge.puzzle()),
+    pulls,
+  }
+}
+
+pub fn Walkthrough.is_over(self) -> Bool { @seconds_in >= playing_seconds }
+
+pub fn Walkthrough.caption(self) -> Text {
+  pulled = Cord.all.filter(cord => @pulls[Int(cord)] > 0)
+  steps = pulled.map(cord => "{cord.name} to {@pulls[Int(cord)] / 10}")
+  "Thread it as the board shows, pull {steps.join(" and ")}, and hold it there."
+}
+
+pub fn Walkthrough.step(edit self) {
+  @attempt.step(@rig, if @seconds_in < looking_seconds { [0; rig.cord_count] } else { @pulls })
+  @seconds_in += step_seconds
+}
