@@ -1,9 +1,9 @@
 import widgets/toasts
 import widgets/tooltips
 import ./board { Board }
+import ./card { Card }
 import ./checklist
 import ./dashboard { Dashboard }
-import ./job_card { JobCard }
 import ./keyboard
 import ./stage { Stage }
 import ./workshop
@@ -14,6 +14,7 @@ claim never uses Storage.set except [
   workshop.undo_change,
   workshop.redo_change,
   checklist.tick,
+  checklist.tick_puzzle,
 ]
 
 view Page() {
@@ -25,7 +26,7 @@ view Page() {
       <p>"Twenty springy joints, three cords, no motors and one remarkably patient man."</p>
     </header>
     <div class="theater">
-      <JobCard/>
+      <Card/>
       <Stage shows_forces={@shows_forces}/>
       <Dashboard shows_forces={edit @shows_forces}/>
     </div>

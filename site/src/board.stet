@@ -9,7 +9,7 @@ import ./toolbar { Toolbar }
 import ./workshop
 
 pub view Board() {
-  <section class="board" aria-labelledby="board-title" inert={play.demo is not none}>
+  <section class="board" aria-labelledby="board-title" inert={play.is_showing}>
     <header>
       <h2 id="board-title">"Threading"</h2>
       <Toolbar/>

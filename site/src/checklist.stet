@@ -1,6 +1,8 @@
-// Which job the person is reading about, and which ones they have ever finished.
+// Which job the person is reading about, and which jobs and puzzles they have ever finished.
 import json { Json }
 import storage
+import ./rules/attempt { Attempt }
+import ./rules/challenges { Challenge }
 import ./rules/game { Game }
 import ./rules/jobs { Job }
 
@@ -20,6 +22,17 @@ pub fn tick(job: Job, done_in: Game) {
 
   if @finished.has(job) { return }
   @saved.change(it => it.names.push(job.name))
+}
+
+live saved_puzzles = storage.slot("solved", Ticks {})
+
+pub live solved = Challenge.all.filter(it => @saved_puzzles.value.names.has(it.name))
+
+pub fn tick_puzzle(challenge: Challenge, solved_in: Attempt) {
+  proved require solved_in.source == :supplied(challenge) and solved_in.is_solved()
+
+  if @solved.has(challenge) { return }
+  @saved_puzzles.change(it => it.names.push(challenge.name))
 }
 
 // The first job after the chosen one that's still to do.

@@ -76,3 +76,26 @@ pub fn lift_lamp(tab: BrowserTab) {
   wait(2s)
   move_arm(tab, 290, 100, 3s)
 }
+
+pub fn open_puzzle(tab: BrowserTab, title: Str) {
+  tab.click("Puzzles")
+  tab.click(css("[role=tab]", text: title))
+}
+
+pub fn bells_of(tab: BrowserTab) -> List<Point> {
+  List.filled_by(tab.count(css(".bell")), i => place_of(tab, ".bell:nth-of-type({i + 1})"))
+}
+
+// Whether each bell is drawn with ripples around it.
+pub fn ringing(tab: BrowserTab) -> List<Bool> {
+  List.filled_by(tab.count(css(".bell")), i => tab.count(css(".bell:nth-of-type({i + 1}) .ripples")) > 0)
+}
+
+pub fn is_solved(tab: BrowserTab) -> Bool { tab.attribute(css("progress"), "value") == "100" }
+pub fn tallies(tab: BrowserTab) -> List<Text> { tab.texts(css(".rooms small")) }
+
+pub const nothing_earned: List<Text> = ["0 of 6 done", "0 of 5 solved"]
+
+pub fn all_saved(tab: BrowserTab) -> List<(Text, Text?)> {
+  tab.stored_keys(:local).map(key => (key, tab.stored(:local, key)))
+}

@@ -1,7 +1,7 @@
 // A link either opens the sender's threading, or says that it couldn't.
 import random
 import test_tabs { BrowserTab, css, open_tab, wait }
-import ./helpers { choose, open_room, routes_of }
+import ./helpers { all_saved, choose, open_room, routes_of }
 import ./rules/patterns { Pattern }
 
 with test_tabs
@@ -90,10 +90,6 @@ fn spelled_routes(text: Str) -> Text? {
     and parts[..3].all(it => 1 <= it.size <= 20 and it.bytes.all(c => c is 'l' | 'm' | 'r'))
     and parts[3..].all(it => it.size == 20 and it.bytes.all(c => c is 'o' | 's' | 'h' | 'p'))
   if is_spelled { parts[..3].join("-") } else { none }
-}
-
-fn all_saved(tab: BrowserTab) -> List<(Text, Text?)> {
-  tab.stored_keys(:local).map(key => (key, tab.stored(:local, key)))
 }
 
 test "however a link is garbled, it opens what it spells or gives the notice, and saves nothing" {

@@ -1,5 +1,7 @@
 // The room as it is now, what the person is doing to it, and the loop that keeps it moving.
 import ./checklist
+import ./rules/attempt { Attempt, Source }
+import ./rules/challenges { Challenge, Walkthrough }
 import ./rules/cords { full_pull }
 import ./rules/demos { Demo }
 import ./rules/game { Game }
@@ -19,13 +21,26 @@ pub var controls = Controls {}
 var writhed_seconds: F64? = none
 pub live is_writhing = @writhed_seconds is not none
 
+// While a puzzle is open, the jobs' room waits, and so do the controls that it was left with.
+var attempt: Attempt? = none
+var waiting_controls = Controls {}
+var waiting_writhed_seconds: F64? = none
+
+pub live open_source: Source? = @attempt?.source
+
+// The puzzle that's open, or that was last.
+pub var latest_source = Source.supplied(:ding)
+
 // A demonstration plays in a room of its own, while the person's waits as they left it.
 pub var demo: Demo? = none
+pub var walkthrough: Walkthrough? = none
+pub live is_showing = @demo is not none or @walkthrough is not none
 
 pub live shown: Game = @demo?.game else @own_game
-pub live scene = @shown.scene
-pub live shown_rig = @demo?.rig else workshop.setup
-pub live shown_pulls = if @demo is some(demo) { demo.game.scene.pulls } else { @controls.pulls }
+pub live shown_attempt: Attempt? = if @walkthrough is some(it) { it.attempt } else { @attempt }
+pub live scene = @shown_attempt?.scene else @shown.scene
+pub live shown_rig = @demo?.rig else @walkthrough?.rig else workshop.setup
+pub live shown_pulls = if @is_showing { @scene.pulls } else { @controls.pulls }
 
 task keep_moving {
   var last_frame = await Window.next_frame()
@@ -37,18 +52,22 @@ task keep_moving {
     seconds_owed += min(now - last_frame, 50.0) / 1000.0
     last_frame = now
     while seconds_owed >= step_seconds {
-      if @demo is none { step_own_game() } else { step_demo() }
+      if @demo is none and @walkthrough is none { step_own_room() } else { step_demo() }
       seconds_owed -= step_seconds
     }
   }
 }
 
-fn step_own_game() {
+fn step_own_room() {
   if @writhed_seconds is some(seconds) {
     @controls.pulls = writhing.pulls_at(seconds)
     @writhed_seconds = seconds + step_seconds
   }
 
+  if @attempt is none { step_jobs() } else { step_puzzle() }
+}
+
+fn step_jobs() {
   unfinished = Job.all.filter(job => not @own_game.is_done(job))
   @own_game.step(workshop.setup, @controls)
   for job in unfinished {
@@ -56,15 +75,56 @@ fn step_own_game() {
   }
 }
 
-fn step_demo() {
+fn step_puzzle() {
   claim never uses checklist.tick
 
+  was_solved = @attempt?.is_solved() == true
+  if edit @attempt is some(playing) { playing.step(workshop.setup, @controls.pulls) }
+  stepped = @attempt else return
+  if was_solved or not stepped.is_solved() { return }
+  if stepped.source is :supplied(challenge) { checklist.tick_puzzle(challenge, stepped) }
+}
+
+fn step_demo() {
+  claim never uses Storage.set
+
   if edit @demo is some(playing) { playing.step() }
-  if @demo?.is_over == true { stop_demo() }
+  if edit @walkthrough is some(playing) { playing.step() }
+  if @demo?.is_over == true or @walkthrough?.is_over() == true { stop_demo() }
 }
 
 pub fn start_demo(job: Job) { @demo = Demo(job) }
-pub fn stop_demo() { @demo = none }
+pub fn start_walkthrough(challenge: Challenge) { @walkthrough = Walkthrough(challenge) }
+
+pub fn stop_demo() {
+  @demo = none
+  @walkthrough = none
+}
+
+pub fn open_puzzle(source: Source) {
+  stop_demo()
+  if @open_source == source { return }
+  if @attempt is none {
+    @waiting_controls = @controls
+    @waiting_writhed_seconds = @writhed_seconds
+  }
+
+  @latest_source = source
+  start_puzzle(source)
+}
+
+fn start_puzzle(source: Source) {
+  let_go()
+  if source is :supplied(challenge) { @attempt = Attempt(source, challenge.puzzle()) }
+}
+
+pub fn leave_puzzle() {
+  stop_demo()
+  if @attempt is none { return }
+  @attempt = none
+  @controls = @waiting_controls
+  @writhed_seconds = @waiting_writhed_seconds
+}
 
 pub fn set_writhing(is_on: Bool) {
   @writhed_seconds = if is_on { 0.0 } else { none }
@@ -79,7 +139,7 @@ pub fn pull(cord: Cord, amount: Int) {
 
 pub fn steer(target: Point) {
   stop_demo()
-  @controls.carriage = room.within_reach(target)
+  if @attempt is none { @controls.carriage = room.within_reach(target) }
 }
 
 pub fn let_go() {
@@ -89,6 +149,7 @@ pub fn let_go() {
 }
 
 pub fn tidy_up() {
+  if @attempt is some(playing) { return start_puzzle(copy playing.source) }
   let_go()
   @own_game = Game()
   @controls = Controls {}

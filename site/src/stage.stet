@@ -1,5 +1,6 @@
 // The picture of the room, and the dragging that's done in it.
 import ./checklist
+import ./pictures/bells { Bells }
 import ./pictures/bubble { Bubble }
 import ./pictures/forces { Forces }
 import ./pictures/goals { Goal }
@@ -30,7 +31,7 @@ fn press(event: PointerEvent) {
     // A press beside the handle brings it to the pointer.
     offset = handles.handle_y(play.scene.pulls[Int(cord)]) - at.y
     @holds[event.id] = :handle(cord, if offset.abs() < 35.0 { offset } else { 0.0 })
-  } else {
+  } else if play.open_source is none {
     @holds[event.id] = :carriage(play.controls.carriage - at)
   }
 
@@ -47,17 +48,36 @@ fn drag(event: PointerEvent) {
 
 fn release(event: PointerEvent) { _ = @holds.swap_remove(event.id) }
 
-live remark = play.shown.talk.current(:asking(checklist.chosen))
+live is_puzzle = play.open_source is not none
+
+live remark = if play.shown_attempt is some(attempt) {
+  attempt.talk.current(:expecting)
+} else {
+  play.shown.talk.current(:asking(checklist.chosen))
+}
+
 live mood = @remark.map(remarks.mood_of) else :calm
 
 pub view Stage(shows_forces: Bool) {
   // It can take the focus, so that after a press in it the arrows move the carriage.
-  <div class="stage" tabindex="0" role="group" aria-label="The room. The arrow keys move the arm.">
+  <div
+    class="stage"
+    tabindex="0"
+    role="group"
+    aria-label={
+      if @is_puzzle {
+        "The room. The carriage can't be steered."
+      } else {
+        "The room. The arrow keys move the arm."
+      }
+    }
+  >
     <svg
       id="room"
       viewBox="0 0 {room.width} {room.height}"
       role="img"
       aria-label="The sitting room"
+      class.bolted={@is_puzzle}
       class.held={not @holds.is_empty()}
       on.pointerdown={press(event)}
       on.pointermove={drag(event)}
@@ -75,7 +95,9 @@ pub view Stage(shows_forces: Bool) {
         />
       }
       for thing in play.scene.things key thing.kind { <LooseThing thing={thing}/> }
-      if not play.shown.is_done(checklist.chosen) {
+      if play.shown_attempt is some(attempt) {
+        <Bells scene={play.scene} share={attempt.share}/>
+      } else if not play.shown.is_done(checklist.chosen) {
         <Goal job={checklist.chosen} share={play.shown.share_of(checklist.chosen)}/>
       }
       for cord in Cord.all {
@@ -87,7 +109,7 @@ pub view Stage(shows_forces: Bool) {
           carriage={play.scene.arm.carriage()}
         />
       }
-      <Scratcher scratcher={play.scene.arm} setup={play.shown_rig}/>
+      <Scratcher scratcher={play.scene.arm} setup={play.shown_rig} is_bolted={@is_puzzle}/>
       if shows_forces { <Forces scene={play.scene}/> }
     </svg>
     <p class="speech" role="status">

@@ -1,4 +1,5 @@
-// Marks that show where the arm is pressing, and how much of a thing's weight it's carrying.
+// Marks that show where the arm or a bell is pressed, and how much of a thing's weight the arm is
+// carrying.
 import ../rules/contacts { Contact }
 import ../rules/friction { Touch }
 import ../rules/senses
@@ -9,7 +10,7 @@ import ./scratcher { polyline }
 pub view Forces(scene: World) {
   <g class="forces">
     for contact in scene.contacts key contact.key {
-      if contact.is_pressed() and contact.body is :link(_) {
+      if contact.is_pressed() and (contact.body is :link(_) or contact.other is :bell(_)) {
         <Wedge touch={contact.touch.reversed()}/>
       }
     }

@@ -15,4 +15,4 @@
 .wheel { fill: #6f7484; stroke: var(--ink); stroke-width: 2.2 }
 .tongs { stroke: var(--brass); stroke-width: 3.5 }
 .tongs.outline { stroke: var(--ink); stroke-width: 7.5 }
-.arrows { stroke: var(--ink); stroke-width: 2.2 }
+.arrows, .padlock { stroke: var(--ink); stroke-width: 2.2 }

@@ -25,7 +25,7 @@ fn guide_point(scratcher: Arm, path: Route, cord: Cord, joint: JointIndex) -> Po
   scratcher.points[joint] + leftward(scratcher, joint) * offset
 }
 
-pub view Scratcher(scratcher: Arm, setup: Rig) {
+pub view Scratcher(scratcher: Arm, setup: Rig, is_bolted: Bool) {
   live spine = polyline(scratcher.points[..first_finger + 1])
 
   <g class="scratcher">
@@ -38,7 +38,7 @@ pub view Scratcher(scratcher: Arm, setup: Rig) {
       <ThreadedCord scratcher={scratcher} path={setup.route(cord)} cord={cord}/>
     }
     <Hand scratcher={scratcher}/>
-    <Carriage at={scratcher.carriage()}/>
+    <Carriage at={scratcher.carriage()} is_bolted={is_bolted}/>
   </g>
 }
 
@@ -128,9 +128,16 @@ view Gantry(carriage: Point) {
   </g>
 }
 
-view Carriage(at: Point) {
+view Carriage(at: Point, is_bolted: Bool) {
   <g class="carriage" transform="translate({pair(at)})">
     <circle class="rib" r={carriage_radius}/>
-    <path class="arrows" d="M-13 0h26M0-13v26M-9-4l-4 4 4 4M9-4l4 4-4 4M-4-9l4-4 4 4M-4 9l4 4 4-4"/>
+    if is_bolted {
+      <path class="padlock" d="M-9-2h18v13H-9zM-5-2v-5a5 5 0 0 1 10 0v5M0 3v3"/>
+    } else {
+      <path
+        class="arrows"
+        d="M-13 0h26M0-13v26M-9-4l-4 4 4 4M9-4l4 4-4 4M-4-9l4-4 4 4M-4 9l4 4 4-4"
+      />
+    }
   </g>
 }

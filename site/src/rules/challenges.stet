@@ -11,7 +11,7 @@ pub table Challenge | title: Str  | hint: Str {
   ding_dong         | "Ding-dong" | "Both must ring at once, so the arm has to snake between them. One of the patterns does that."
   elbow             | "Elbow"     | "No pattern will do. Lean a few joints left, bend the next ones right, and leave the rest straight."
   slalom            | "Slalom"    | "Thread one cord left, then right, then left again. Each bell that blocks it passes the pull on."
-  peal              | "Full peal" | "Use two cords: one to tuck the top half around three bells, and one to hook the rest around two."
+  peal              | "Full peal" | "Share the work. One cord goes left and then right in the top half, and another does so below."
 }
 
 pub fn Challenge.puzzle(self) -> Puzzle {
@@ -20,10 +20,7 @@ pub fn Challenge.puzzle(self) -> Puzzle {
     :ding_dong => (spot(800, 70), [spot(755, 273), spot(851, 379)])
     :elbow => (spot(760, 70), [spot(708, 189), spot(904, 235)])
     :slalom => (spot(370, 70), [spot(309, 140), spot(289, 235), spot(413, 304)])
-    :peal => (
-      spot(850, 70),
-      [spot(811, 110), spot(786, 177), spot(802, 249), spot(900, 253), spot(892, 318)],
-    )
+    :peal => (spot(360, 70), [spot(302, 123), spot(287, 198), spot(400, 290), spot(311, 317)])
   }
 
   Puzzle(Layout { carriage, bells }) catch _ { panic("a challenge is against the rules") }
@@ -35,7 +32,7 @@ table solution(challenge: Challenge) -> (Str, Pulls) {
   :ding_dong => (Pattern.serpent.notes, [450, 0, 0])
   :elbow     => ("lllrrrrrrr-m-m", [550, 0, 0])
   :slalom    => ("lllllrrrrrrrrllllllr-m-m", [500, 0, 0])
-  :peal      => ("llllrrrrrrr-mmmmmmmmmmmrrlllllll-m", [700, 700, 0])
+  :peal      => ("llllrrrrrr-mmmmmmmmmmllllllrrrr-m", [500, 700, 0])
 }
 
 // There's time to look at the board before the pull, and at the arm after it.

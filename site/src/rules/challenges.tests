@@ -24,7 +24,7 @@ test "each solution still works if its pulls are a little off" {
 expect Walkthrough(:ding).rig == rig.standard
 
 expect Walkthrough(:peal).caption()
-  == "Thread it as the board shows, pull red to 70 and gold to 70, and hold it there."
+  == "Thread it as the board shows, pull red to 50 and gold to 70, and hold it there."
 
 // Whether these pulls solve it within four seconds. Progress takes 360 steps from nothing, so one
 // that's too far behind is given up.

@@ -1,5 +1,4 @@
 import random
-import ./contacts { Body }
 import ./ruler
 
 fn fault_with(bells: List<Spot>, carriage: Spot = spot(370, 70)) -> Fault? {

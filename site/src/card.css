@@ -1,22 +1,25 @@
-.top { display: flex; align-items: center; justify-content: space-between; gap: 0.75rem }
+.top { display: flex; align-items: center; gap: 0.3rem 0.75rem }
 .top :global([role=tablist]) { flex-wrap: wrap; gap: 0.25rem; border: 0; box-shadow: none }
 .top :global([role=tab]) { gap: 0.3rem; min-height: 0; margin: 0; padding: 0.25rem 0.7rem 0.25rem 0.5rem; border: 0; border-radius: 1rem; box-shadow: none; background: #f0e4c4; color: var(--ink) }
 .top :global([role=tab][aria-selected=true]) { background: var(--ink); color: #fffdf6 }
 .tick { display: flex; color: #23803f }
 .top :global([aria-selected=true]) .tick { color: #8fe3a4 }
-.tally { font-size: 0.85rem; color: var(--muted-foreground); white-space: nowrap }
+.rooms { flex: none; background: #f0e4c4 }
+.rooms button { flex: 1; flex-direction: column; gap: 0; min-height: 0; padding: 0.15rem 0.6rem; line-height: 1.15 }
+.rooms small { font-size: 0.72rem; font-weight: 400; color: #5f5343; white-space: nowrap }
 .jobs :global([role=tabpanel]) { margin: 0; padding: 0.3rem 0 0 }
 .instructions { display: flex; align-items: center; gap: 0.75rem; min-height: 2.7rem }
-.instructions p { flex: 1; margin: 0; line-height: 1.3 }
-.instructions button { min-width: 7.2rem }
+.instructions :global(p) { flex: 1; margin: 0; line-height: 1.3 }
+.instructions > :global(.primary) { min-width: 7.2rem }
 progress { flex: none; width: 5rem }
 
 @media (max-width: 48rem) {
-  .tally { display: none }
+  .top { flex-wrap: wrap }
+  .rooms { flex-basis: 100% }
+  .rooms button { flex-direction: row; gap: 0.4rem; min-height: 1.9rem }
   .top :global([role=tablist]) { display: grid; flex: 1; grid-template-columns: repeat(3, 1fr) }
   .top :global([role=tab]) { min-height: 2.1rem }
   .instructions { flex-wrap: wrap; gap: 0.3rem 0.75rem }
-  .instructions p { flex-basis: 100%; min-height: 3.9em; font-size: 0.9rem }
-  .instructions button { min-width: 7.2rem }
-progress { flex: 1 }
+  .instructions :global(p) { flex-basis: 100%; min-height: 3.9em; font-size: 0.9rem }
+  progress { flex: 1 }
 }

@@ -1,0 +1,45 @@
+// The list of puzzles, and what there is to say about the one that's open.
+import widgets/tabs
+import ./card { Progress, ShowMe, Tick }
+import ./checklist
+import ./play
+import ./rules/attempt { Attempt, Source }
+import ./rules/challenges { Challenge }
+
+live sources = Challenge.all.map(challenge => Source.supplied(challenge))
+
+pub view PuzzleTabs(source: Source) {
+  <tabs.Tabs
+    id="list"
+    aria-label="The puzzles"
+    items={@sources}
+    selected={source}
+    on.select={play.open_puzzle(value)}
+  >
+    view label(item) {
+      if item is :supplied(challenge) {
+        <Tick is_done={checklist.solved.has(challenge)}/>{challenge.title}
+      }
+    }
+  </tabs.Tabs>
+}
+
+pub view PuzzleInstructions(attempt: Attempt) {
+  <p>
+    if play.walkthrough is some(walkthrough) {
+      {walkthrough.caption()}
+    } else if attempt.is_solved() {
+      "Solved, and he's delighted. Tidy up to try it again."
+    } else if attempt.source is :supplied(challenge) {
+      {challenge.hint}
+    }
+    <small>
+      "The carriage can't be steered in a puzzle. "
+      <span class="count">"{attempt.ringing_count()} of {attempt.scene.bells.size} ringing."</span>
+    </small>
+  </p>
+  <Progress share={attempt.share}/>
+  if attempt.source is :supplied(challenge) {
+    <ShowMe on.start={play.start_walkthrough(challenge)}/>
+  }
+}
