@@ -6,6 +6,7 @@ import ./checklist
 import ./dashboard { Dashboard }
 import ./keyboard
 import ./stage { Stage }
+import ./studio
 import ./workshop
 
 // Nothing else saves, so the code that opens a link can't.
@@ -15,6 +16,7 @@ claim never uses Storage.set except [
   workshop.redo_change,
   checklist.tick,
   checklist.tick_puzzle,
+  studio.credit,
 ]
 
 view Page() {

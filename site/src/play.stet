@@ -12,6 +12,7 @@ import ./rules/rig { Cord }
 import ./rules/room
 import ./rules/world { Controls }
 import ./rules/writhing
+import ./studio
 import ./workshop
 
 var own_game = Game()
@@ -82,7 +83,11 @@ fn step_puzzle() {
   if edit @attempt is some(playing) { playing.step(workshop.setup, @controls.pulls) }
   stepped = @attempt else return
   if was_solved or not stepped.is_solved() { return }
-  if stepped.source is :supplied(challenge) { checklist.tick_puzzle(challenge, stepped) }
+  match stepped.source {
+    :supplied(challenge) => checklist.tick_puzzle(challenge, stepped)
+    :own => studio.credit(stepped)
+    :shared => {}
+  }
 }
 
 fn step_demo() {
@@ -115,7 +120,17 @@ pub fn open_puzzle(source: Source) {
 
 fn start_puzzle(source: Source) {
   let_go()
-  if source is :supplied(challenge) { @attempt = Attempt(source, challenge.puzzle()) }
+  @attempt = Attempt(source, match source {
+    :supplied(challenge) => challenge.puzzle()
+    else => studio.own.puzzle
+  })
+}
+
+// An edit restarts the person's own puzzle, whichever tab it was made in.
+task follow_edits {
+  restart on studio.own.puzzle, studio.own.edit_count
+
+  if @open_source == :own { start_puzzle(:own) }
 }
 
 pub fn leave_puzzle() {

@@ -1,4 +1,5 @@
 // The list of puzzles, and what there is to say about the one that's open.
+import icons { Icon }
 import widgets/tabs
 import ./card { Progress, ShowMe, Tick }
 import ./checklist
@@ -6,7 +7,7 @@ import ./play
 import ./rules/attempt { Attempt, Source }
 import ./rules/challenges { Challenge }
 
-live sources = Challenge.all.map(challenge => Source.supplied(challenge))
+live sources = Challenge.all.map(challenge => Source.supplied(challenge)) + [Source.own]
 
 pub view PuzzleTabs(source: Source) {
   <tabs.Tabs
@@ -19,6 +20,8 @@ pub view PuzzleTabs(source: Source) {
     view label(item) {
       if item is :supplied(challenge) {
         <Tick is_done={checklist.solved.has(challenge)}/>{challenge.title}
+      } else {
+        <Icon name={icons.pencil}/>"Your own"
       }
     }
   </tabs.Tabs>
@@ -32,6 +35,8 @@ pub view PuzzleInstructions(attempt: Attempt) {
       "Solved, and he's delighted. Tidy up to try it again."
     } else if attempt.source is :supplied(challenge) {
       {challenge.hint}
+    } else {
+      "Ring every bell at once, for a second and a half."
     }
     <small>
       "The carriage can't be steered in a puzzle. "
