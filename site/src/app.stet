@@ -17,6 +17,7 @@ claim never uses Storage.set except [
   checklist.tick,
   checklist.tick_puzzle,
   studio.credit,
+  studio.apply,
 ]
 
 view Page() {

@@ -1,5 +1,6 @@
 // The threading board, where the cords are rerouted and the springs are changed.
 import icons { Icon }
+import ./editor
 import ./lacing { Lacing }
 import ./play
 import ./rules/joint { max_angle }
@@ -19,6 +20,7 @@ pub view Board() {
         type="checkbox"
         role="switch"
         checked={play.is_writhing}
+        disabled={editor.is_open}
         on.change={play.set_writhing(checked)}
       />
       "Writhe while I thread"

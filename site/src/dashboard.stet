@@ -1,5 +1,6 @@
 // The sliders and buttons under the room.
 import icons { Icon }
+import ./editor
 import ./keyboard
 import ./play
 import ./rules/cords { Tension, max_tension }
@@ -45,6 +46,7 @@ view CordSlider(cord: Cord) {
       min="0"
       max="100"
       value={@percent}
+      disabled={editor.is_open}
       on.input={play.pull(cord, value * 10)}
       on.keydown={keyboard.keep_arrows(event)}
     />

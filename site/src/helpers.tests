@@ -88,7 +88,10 @@ pub fn bells_of(tab: BrowserTab) -> List<Point> {
 
 // Whether each bell is drawn with ripples around it.
 pub fn ringing(tab: BrowserTab) -> List<Bool> {
-  List.filled_by(tab.count(css(".bell")), i => tab.count(css(".bell:nth-of-type({i + 1}) .ripples")) > 0)
+  List.filled_by(
+    tab.count(css(".bell")),
+    i => tab.count(css(".bell:nth-of-type({i + 1}) .ripples")) > 0,
+  )
 }
 
 pub fn is_solved(tab: BrowserTab) -> Bool { tab.attribute(css("progress"), "value") == "100" }
@@ -98,4 +101,11 @@ pub const nothing_earned: List<Text> = ["0 of 6 done", "0 of 5 solved"]
 
 pub fn all_saved(tab: BrowserTab) -> List<(Text, Text?)> {
   tab.stored_keys(:local).map(key => (key, tab.stored(:local, key)))
+}
+
+pub fn press_at(tab: BrowserTab, x: F64, y: F64) { drag_in(tab, "#room", point(x, y), point(x, y)) }
+
+pub fn edit_own_puzzle(tab: BrowserTab) {
+  open_puzzle(tab, "Your own")
+  tab.click("Edit")
 }

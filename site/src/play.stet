@@ -1,5 +1,6 @@
 // The room as it is now, what the person is doing to it, and the loop that keeps it moving.
 import ./checklist
+import ./editor
 import ./rules/attempt { Attempt, Source }
 import ./rules/challenges { Challenge, Walkthrough }
 import ./rules/cords { full_pull }
@@ -39,7 +40,13 @@ pub live is_showing = @demo is not none or @walkthrough is not none
 
 pub live shown: Game = @demo?.game else @own_game
 pub live shown_attempt: Attempt? = if @walkthrough is some(it) { it.attempt } else { @attempt }
-pub live scene = @shown_attempt?.scene else @shown.scene
+
+pub live scene = if editor.is_open {
+  editor.layout.scene()
+} else {
+  @shown_attempt?.scene else @shown.scene
+}
+
 pub live shown_rig = @demo?.rig else @walkthrough?.rig else workshop.setup
 pub live shown_pulls = if @is_showing { @scene.pulls } else { @controls.pulls }
 
@@ -60,6 +67,7 @@ task keep_moving {
 }
 
 fn step_own_room() {
+  if editor.is_open { return }
   if @writhed_seconds is some(seconds) {
     @controls.pulls = writhing.pulls_at(seconds)
     @writhed_seconds = seconds + step_seconds
@@ -115,6 +123,7 @@ pub fn open_puzzle(source: Source) {
   }
 
   @latest_source = source
+  editor.set_open(false)
   start_puzzle(source)
 }
 
@@ -124,6 +133,11 @@ fn start_puzzle(source: Source) {
     :supplied(challenge) => challenge.puzzle()
     else => studio.own.puzzle
   })
+}
+
+pub fn set_editing(is_on: Bool) {
+  editor.set_open(is_on)
+  start_puzzle(:own)
 }
 
 // An edit restarts the person's own puzzle, whichever tab it was made in.
@@ -136,6 +150,7 @@ task follow_edits {
 pub fn leave_puzzle() {
   stop_demo()
   if @attempt is none { return }
+  editor.set_open(false)
   @attempt = none
   @controls = @waiting_controls
   @writhed_seconds = @waiting_writhed_seconds
@@ -147,6 +162,7 @@ pub fn set_writhing(is_on: Bool) {
 
 // A handle stays where it's left, so that one hand can work all three.
 pub fn pull(cord: Cord, amount: Int) {
+  if editor.is_open { return }
   stop_demo()
   set_writhing(false)
   @controls.pulls[Int(cord)] = amount.clamp(0, full_pull)

@@ -3,6 +3,7 @@ import icons { Icon }
 import widgets/tabs
 import ./card { Progress, ShowMe, Tick }
 import ./checklist
+import ./editor
 import ./play
 import ./rules/attempt { Attempt, Source }
 import ./rules/challenges { Challenge }
@@ -28,6 +29,35 @@ pub view PuzzleTabs(source: Source) {
 }
 
 pub view PuzzleInstructions(attempt: Attempt) {
+  if editor.is_open { <Editing/> } else { <Playing attempt={attempt}/> }
+  match attempt.source {
+    :supplied(challenge) => <ShowMe on.start={play.start_walkthrough(challenge)}/>
+    :own => <button class="primary" on.click={play.set_editing(not editor.is_open)}>
+      if editor.is_open {
+        <Icon name={icons.check}/>"Done"
+      } else {
+        <Icon name={icons.pencil}/>"Edit"
+      }
+    </button>
+    :shared => {}
+  }
+}
+
+view Editing() {
+  <p>
+    "Drag a bell or the arm, or press the wall to add a bell."
+    <small>
+      <span class="place" role="status">{editor.describe(editor.chosen)}</span>
+      <span class="keys">"Keys: Tab, arrows, Shift to hurry, Enter."</span>
+    </small>
+  </p>
+  <button class="small" on.click={editor.add_bell()}><Icon name={icons.plus}/>"Add a bell"</button>
+  <button class="small" disabled={editor.chosen == :carriage} on.click={editor.remove_bell()}>
+    <Icon name={icons.minus}/>"Remove bell"
+  </button>
+}
+
+view Playing(attempt: Attempt) {
   <p>
     if play.walkthrough is some(walkthrough) {
       {walkthrough.caption()}
@@ -44,7 +74,4 @@ pub view PuzzleInstructions(attempt: Attempt) {
     </small>
   </p>
   <Progress share={attempt.share}/>
-  if attempt.source is :supplied(challenge) {
-    <ShowMe on.start={play.start_walkthrough(challenge)}/>
-  }
 }

@@ -1,6 +1,7 @@
 .stage { position: relative; overflow: clip; background: #8a5d3f; border-radius: 12px; box-shadow: 0 0 0 3px var(--ink), 0 10px 30px #0003 }
 svg { display: block; width: 100%; max-width: none; user-select: none; touch-action: none; cursor: grab }
 svg.bolted { cursor: default }
+svg.editing { cursor: crosshair }
 svg.held { cursor: grabbing }
 
 /* The bubble is too small to read on a phone, so there his words are a subtitle. Elsewhere they're for screen readers. */

@@ -1,5 +1,6 @@
 // The picture of the room, and the dragging that's done in it.
 import ./checklist
+import ./editor
 import ./pictures/bells { Bells }
 import ./pictures/bubble { Bubble }
 import ./pictures/forces { Forces }
@@ -11,7 +12,7 @@ import ./pictures/scenery { Scenery }
 import ./pictures/scratcher { Scratcher }
 import ./play
 import ./rules/plane { Point, point }
-import ./rules/remarks
+import ./rules/remarks { Remark }
 import ./rules/rig { Cord }
 import ./rules/room
 
@@ -27,6 +28,12 @@ fn press(event: PointerEvent) {
   if event.button != 0 { return }
   play.stop_demo()
   at = position(event)
+  if editor.is_open {
+    // A bell on a phone is much smaller than a fingertip.
+    reach = if event.touch { 14.0 * room.width / event.width } else { 4.0 }
+    return editor.press(event.id, at, reach)
+  }
+
   if handles.cord_at(at.x) is some(cord) {
     // A press beside the handle brings it to the pointer.
     offset = handles.handle_y(play.scene.pulls[Int(cord)]) - at.y
@@ -39,6 +46,7 @@ fn press(event: PointerEvent) {
 }
 
 fn drag(event: PointerEvent) {
+  editor.drag(event.id, position(event))
   hold = @holds.get(event.id) else return
   match hold {
     :handle(cord, offset) => play.pull(cord, handles.pull_at(position(event).y + offset))
@@ -46,11 +54,24 @@ fn drag(event: PointerEvent) {
   }
 }
 
-fn release(event: PointerEvent) { _ = @holds.swap_remove(event.id) }
+fn release(event: PointerEvent, is_canceled: Bool = false) {
+  _ = @holds.swap_remove(event.id)
+  editor.release(event.id, is_canceled)
+}
 
-live is_puzzle = play.open_source is not none
+live is_bolted = play.open_source is not none and not editor.is_open
 
-live remark = if play.shown_attempt is some(attempt) {
+live label: Str = if editor.is_open {
+  "The room. The arrow keys carry the chosen piece, Enter puts it down, and Delete removes a bell."
+} else if @is_bolted {
+  "The room. The carriage can't be steered."
+} else {
+  "The room. The arrow keys move the arm."
+}
+
+live remark: Remark? = if editor.is_open {
+  none
+} else if play.shown_attempt is some(attempt) {
   attempt.talk.current(:expecting)
 } else {
   play.shown.talk.current(:asking(checklist.chosen))
@@ -64,25 +85,22 @@ pub view Stage(shows_forces: Bool) {
     class="stage"
     tabindex="0"
     role="group"
-    aria-label={
-      if @is_puzzle {
-        "The room. The carriage can't be steered."
-      } else {
-        "The room. The arrow keys move the arm."
-      }
-    }
+    aria-label={@label}
+    on.keydown={if editor.is_open { editor.press_key(event) }}
+    on.focusout={editor.lose_focus()}
   >
     <svg
       id="room"
       viewBox="0 0 {room.width} {room.height}"
-      role="img"
+      role={if editor.is_open { "group" } else { "img" }}
       aria-label="The sitting room"
-      class.bolted={@is_puzzle}
+      class.bolted={@is_bolted}
+      class.editing={editor.is_open}
       class.held={not @holds.is_empty()}
       on.pointerdown={press(event)}
       on.pointermove={drag(event)}
       on.pointerup={release(event)}
-      on.pointercancel={release(event)}
+      on.pointercancel={release(event, is_canceled: true)}
     >
       <Scenery/>
       <HandleBoard/>
@@ -109,8 +127,9 @@ pub view Stage(shows_forces: Bool) {
           carriage={play.scene.arm.carriage()}
         />
       }
-      <Scratcher scratcher={play.scene.arm} setup={play.shown_rig} is_bolted={@is_puzzle}/>
+      <Scratcher scratcher={play.scene.arm} setup={play.shown_rig} is_bolted={@is_bolted}/>
       if shows_forces { <Forces scene={play.scene}/> }
+      if editor.is_open { <editor.Rings/> }
     </svg>
     <p class="speech" role="status">
       if @remark is some(remark) { "“{remarks.words(remark).0} {remarks.words(remark).1}”" }

@@ -1,7 +1,7 @@
 // The person's own puzzle, as the browser keeps it.
 import storage
 import ./rules/attempt { Attempt }
-import ./rules/creation { Creation }
+import ./rules/creation { Creation, Edit }
 
 live saved = storage.slot("puzzle", Creation())
 
@@ -12,3 +12,5 @@ pub fn credit(played: Attempt) {
 
   @saved.change(it => it.credit(played))
 }
+
+pub fn apply(change: Edit) { @saved.change(it => it.apply(change)) }

@@ -23,6 +23,14 @@ pub fn edited(layout: Layout, change: Edit) -> Layout {
   next
 }
 
+// Somewhere near the arm for one more bell. Five bells and the arm can't block all sixteen places,
+// so there's none only if the puzzle is full, and any place is then refused.
+pub fn free_spot(layout: Layout) -> Spot {
+  row = List.filled_by(16, i => spot(60 + 60 * i, 190))
+  nearest_first = row.sorted_by(it => (it.x - layout.carriage.x).abs())
+  nearest_first.first_where(it => edited(layout, :add_bell(it)).fault() is none) else row[0]
+}
+
 pub type Creation {
   pub readonly puzzle: Puzzle,
   pub readonly is_solved: Bool = false,

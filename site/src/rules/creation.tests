@@ -1,3 +1,4 @@
+import random
 import ./attempt { Source }
 import ./puzzle { Fault }
 import ./rig
@@ -37,4 +38,17 @@ test "an edit makes it unsolved, but not one that's refused or that changes noth
   mine.apply(:remove_bell(spot(406, 250)))
   mine.apply(:move_carriage(spot(420, 70)))
   expect mine.puzzle.layout == Layout { carriage: spot(420, 70), bells: [spot(700, 100)] }
+}
+
+test "there's a free place for another bell until there are six, wherever the rest are" (
+  seed: u32,
+) {
+  var dice = random.new(seed), mine = Creation()
+  _ = mine.apply(:move_carriage(spot(60 + dice.below(901), 70 + dice.below(236)))) catch _ {}
+  while mine.puzzle.layout.bells.size < 5 {
+    _ = mine.apply(:add_bell(spot(dice.below(1000), 170 + dice.below(40)))) catch _ {}
+  }
+
+  mine.apply(:add_bell(free_spot(mine.puzzle.layout)))
+  expect mine.apply(:add_bell(free_spot(mine.puzzle.layout))) fails Fault.too_many_bells
 }
