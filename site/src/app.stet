@@ -46,6 +46,7 @@ view Explanation() {
       <h2>"Working it"</h2>
       <p>
         "Pull a handle or a slider, and it stays where you leave it. Drag anywhere in the room to move the arm. On a keyboard, A, S and D pull, Q, W and E pay out, and the arrows move."
+        " In a puzzle the carriage stays put, and it's the threading that you change."
       </p>
     </section>
     <section>

@@ -115,6 +115,8 @@ pub fn stop_demo() {
 }
 
 pub fn open_puzzle(source: Source) {
+  claim never uses Storage.set
+
   stop_demo()
   if @open_source == source { return }
   if @attempt is none {
@@ -131,8 +133,13 @@ fn start_puzzle(source: Source) {
   let_go()
   @attempt = Attempt(source, match source {
     :supplied(challenge) => challenge.puzzle()
-    else => studio.own.puzzle
+    :own => studio.own.puzzle
+    :shared => studio.linked else panic("no link has brought a puzzle")
   })
+}
+
+task open_link {
+  if studio.linked is not none { open_puzzle(:shared) }
 }
 
 pub fn set_editing(is_on: Bool) {

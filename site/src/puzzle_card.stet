@@ -7,8 +7,15 @@ import ./editor
 import ./play
 import ./rules/attempt { Attempt, Source }
 import ./rules/challenges { Challenge }
+import ./sharing
+import ./studio
 
 live sources = Challenge.all.map(challenge => Source.supplied(challenge)) + [Source.own]
+  + (if studio.linked is none { [] } else { [Source.shared] })
+
+fn copy_link() {
+  if studio.own.link() is some(text) { sharing.copy_link("puzzle={text}", "puzzle") }
+}
 
 pub view PuzzleTabs(source: Source) {
   <tabs.Tabs
@@ -21,8 +28,10 @@ pub view PuzzleTabs(source: Source) {
     view label(item) {
       if item is :supplied(challenge) {
         <Tick is_done={checklist.solved.has(challenge)}/>{challenge.title}
-      } else {
+      } else if item == :own {
         <Icon name={icons.pencil}/>"Your own"
+      } else {
+        <Icon name={icons.link}/>"Shared"
       }
     }
   </tabs.Tabs>
@@ -61,12 +70,16 @@ view Playing(attempt: Attempt) {
   <p>
     if play.walkthrough is some(walkthrough) {
       {walkthrough.caption()}
+    } else if attempt.source == :own and studio.own.is_solved {
+      "You've solved it as it stands, so now you can copy a link to it."
     } else if attempt.is_solved() {
       "Solved, and he's delighted. Tidy up to try it again."
     } else if attempt.source is :supplied(challenge) {
       {challenge.hint}
+    } else if attempt.source == :own {
+      "Ring every bell at once. You can't copy a link until you've solved it as it stands."
     } else {
-      "Ring every bell at once, for a second and a half."
+      "Someone has sent you this. Ring every bell at once, for a second and a half."
     }
     <small>
       "The carriage can't be steered in a puzzle. "
@@ -74,4 +87,9 @@ view Playing(attempt: Attempt) {
     </small>
   </p>
   <Progress share={attempt.share}/>
+  if attempt.source == :own {
+    <button class="small" disabled={studio.own.link() is none} on.click={copy_link()}>
+      <Icon name={icons.link}/>"Copy its link"
+    </button>
+  }
 }

@@ -1,23 +1,11 @@
 // The buttons that work on the whole threading.
-import browser
 import icons { Icon }
 import widgets/menus
-import widgets/toasts
 import ./keyboard
 import ./rules/notation
 import ./rules/patterns { Pattern }
+import ./sharing
 import ./workshop
-
-action copy_link() {
-  skip if running
-
-  link = "{window.location.origin}{window.location.pathname}?rig={notation.write(workshop.setup)}"
-  if await Clipboard.write(link) {
-    toasts.show("Copied a link to this threading.", kind: :success)
-  } else {
-    toasts.show("This browser wouldn't copy it. The link is {link}", duration: 0s)
-  }
-}
 
 pub view Toolbar() {
   <div class="row" style.gap="0" on.keydown={keyboard.keep_arrows(event)}>
@@ -57,7 +45,7 @@ pub view Toolbar() {
       class="small ghost icon"
       aria-label="Copy a link"
       data-tip="Copy a link to this threading"
-      on.click={copy_link()}
+      on.click={sharing.copy_link("rig={notation.write(workshop.setup)}", "threading")}
     >
       <Icon name={icons.link}/>
     </button>

@@ -33,12 +33,19 @@ pub live can_undo = @saved.value.can_undo(@finished)
 pub live can_redo = @saved.value.can_redo(@finished)
 
 // A link would hide the rig that has just been saved. If the save failed, a link is all that can
-// carry that rig through a reload.
+// carry that rig through a reload. A puzzle stays in the address, to last through one too.
 fn update_address() {
   if @saved.has_failed {
-    router.replace("?rig={notation.write(@saved.value.latest)}")
+    notes = notation.write(@saved.value.latest)
+    match router.query("puzzle") {
+      some(puzzle) => router.replace("?puzzle={puzzle}&rig={notes}")
+      none => router.replace("?rig={notes}")
+    }
   } else if router.query("rig") is not none {
-    router.replace("?")
+    match router.query("puzzle") {
+      some(puzzle) => router.replace("?puzzle={puzzle}")
+      none => router.replace("?")
+    }
   }
 }
 

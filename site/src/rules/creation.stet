@@ -2,6 +2,7 @@
 import json { Json }
 import ./attempt { Attempt }
 import ./puzzle { Layout, Puzzle, Spot, spot }
+import ./puzzle_link
 
 // A bell is named by its place, so an edit can't fall on a different one if another tab has just
 // changed the list.
@@ -70,4 +71,12 @@ pub fn Creation.credit(edit self, played: Attempt) {
       or (played.source == :own and played.puzzle == @puzzle and played.is_solved()))
 
   if played.source == :own and played.is_solved() and played.puzzle == @puzzle { @is_solved = true }
+}
+
+// Nobody is sent a puzzle that its maker couldn't solve.
+pub fn Creation.link(self) -> Text? {
+  claim (result is none) == not @is_solved
+  claim if result is some(text) { text == puzzle_link.write(@puzzle) }
+
+  if @is_solved { puzzle_link.write(@puzzle) } else { none }
 }

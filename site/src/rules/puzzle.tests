@@ -63,6 +63,24 @@ fn random_layout(edit dice: random.Rng) -> Layout {
   layout
 }
 
+// Bells are hung at random within the arm's reach, wherever the rules allow, until there are six.
+pub fn random_puzzle(seed: Int) -> Layout {
+  var dice = random.new(seed), layout = Layout { carriage: spot(0, 0), bells: [] }
+  while layout.bells.size < 6 {
+    var next = copy layout
+    if next.bells.is_empty() {
+      next.carriage = spot(60 + dice.below(901), 70 + dice.below(236))
+    }
+
+    next.bells.push(
+      spot(next.carriage.x - 200 + dice.below(401), next.carriage.y + dice.below(380))
+    )
+    if next.fault() is none { layout = next }
+  }
+
+  layout
+}
+
 // The rules again, as the ruler measures the room that a layout starts in.
 fn is_roomy(layout: Layout) -> Bool {
   scene = layout.scene()

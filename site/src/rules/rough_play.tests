@@ -5,7 +5,7 @@ import ./demos { Demo }
 import ./notation
 import ./patterns { Pattern }
 import ./plane { point }
-import ./puzzle { Layout, spot }
+import ./puzzle
 import ./rig { Pulls, Rig, Spring }
 import ./room
 import ./route { joint_count }
@@ -106,26 +106,8 @@ test "in rough play, solids push when they meet and not before, and nothing sink
   expect_sound_play(random_bouts(seed, 4))
 }
 
-// Bells are hung at random within the arm's reach, wherever the rules allow, until there are six.
-fn random_puzzle(seed: Int) -> Layout {
-  var dice = random.new(seed), layout = Layout { carriage: spot(0, 0), bells: [] }
-  while layout.bells.size < 6 {
-    var next = copy layout
-    if next.bells.is_empty() {
-      next.carriage = spot(60 + dice.below(901), 70 + dice.below(236))
-    }
-
-    next.bells.push(
-      spot(next.carriage.x - 200 + dice.below(401), next.carriage.y + dice.below(380))
-    )
-    if next.fault() is none { layout = next }
-  }
-
-  layout
-}
-
 fn expect_sound_puzzle(seed: Int) {
-  layout = random_puzzle(seed)
+  layout = puzzle.random_puzzle(seed)
   var bouts = random_bouts(seed, 3)
   for edit bout in bouts { bout.controls.carriage = layout.carriage.point() }
   expect_sound_play(bouts, start: layout.scene())
