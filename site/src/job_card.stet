@@ -6,6 +6,9 @@ import ./checklist
 import ./play
 import ./rules/demos
 import ./rules/jobs { Job }
+import ./rules/notation
+import ./rules/patterns { Pattern }
+import ./workshop
 
 fn choose(job: Job) {
   play.stop_demo()
@@ -37,7 +40,7 @@ pub view JobInstructions(job: Job) {
       <b>"{demos.pattern_for(job).label} pattern: "</b>
       {demo.move().caption}
     } else if not @is_finished {
-      {job.hint}
+      {job.hint} " " <Offer pattern={demos.pattern_for(job)}/>
     } else if checklist.next is none {
       "That's his whole list. Now try the puzzles, or thread something of your own."
     } else {
@@ -52,4 +55,14 @@ pub view JobInstructions(job: Job) {
   } else {
     <ShowMe on.start={play.start_demo(job)}/>
   }
+}
+
+// Guides below a knot don't show and do nothing, so they don't make the board differ.
+view Offer(pattern: Pattern) {
+  <span class="offer" class.needless={notation.write(workshop.setup) == pattern.notes}>
+    "This assumes the {pattern.label} pattern. "
+    <button class="link" on.click={workshop.replace_with(pattern.rig())}>
+      "Use {pattern.label}"
+    </button>
+  </span>
 }

@@ -47,3 +47,41 @@ test "the last job ends the list" {
   expect tab.is_visible("6 of 6 done") and not tab.is_visible("Next job")
   expect tab.has_text(css(".instructions"), "That's his whole list.")
 }
+
+test "a hint names the pattern that it assumes, and offers it as a change that Undo reverses" {
+  tab = open_room()
+  helpers.choose(tab, "Serpent")
+  tab.click("The lamp")
+  expect tab.has_text(css(".instructions"), "This assumes the Standard pattern.")
+  tab.click("Use Standard")
+  expect helpers.routes_of(tab) == Pattern.standard.notes and not tab.is_visible("Use Standard")
+  expect not tab.has_text(css(".instructions"), "pattern")
+  tab.click("Undo")
+  expect helpers.routes_of(tab) == Pattern.serpent.notes and tab.is_visible("Use Standard")
+
+  tab.click("Redo")
+  tab.click("The hat")
+  tab.click("Use Swan neck")
+  expect helpers.routes_of(tab) == Pattern.swan_neck.notes and not tab.is_visible("Use Swan neck")
+}
+
+test "a different spring brings the offer, but not a guide that's left below a knot" {
+  tab = open_room()
+  tab.press_in("Route of the blue cord", "end")
+  tab.press("right")
+  expect tab.is_visible("Use Standard")
+  for _ in 0..10 { tab.press("up") }
+  tab.press("enter")
+  expect not tab.is_visible("Use Standard")
+  tab.click("Spring 3: plain")
+  expect tab.is_visible("Use Standard")
+}
+
+test "the offer doesn't move the board as it comes" {
+  tab = open_room()
+  tab.resize(each(320, 390), 800)
+  tab.click("The hug")
+  height = tab.bounding_box(css(".jobs")).height
+  tab.click("Flip the red cord")
+  expect tab.is_visible("Use Standard") and tab.bounding_box(css(".jobs")).height == height
+}

@@ -11,7 +11,7 @@ pub table Job | title: Str | hint: Str {
   hug         | "The hug"  | "Drag the arm low across his head, and pull red a little, until the hand rests on his shoulder. Never mind the hat."
   tea         | "The tea"  | "Curl up to get past him. Hang the arm right of the cup, pull gold, and bring the cup to the ring."
   soap        | "The soap" | "Soap has almost no friction, so a pinch won't hold it. Get underneath, and lift it above the line."
-  hat         | "The hat"  | "Lift his hat above the line. You'll have to come from above, so try the Swan neck pattern."
+  hat         | "The hat"  | "Lift his hat above the line. You'll have to come from above, so arch the arm with red, and pinch with gold."
 }
 
 pub const job_count = 6
