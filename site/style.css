@@ -54,3 +54,45 @@ main {
   .masthead h1 { font-size: 1.35rem }
   .masthead p { font-size: 0.85rem }
 }
+
+/* A tall tablet has the room on top, and the controls and the board side by side below it. */
+@media (48rem < width <= 58rem) and (height >= 64rem) {
+  main {
+    grid-template:
+      "masthead masthead" auto
+      "stage stage" auto
+      "dashboard board" auto
+      "card board" auto
+      "explanation board" 1fr / minmax(0, 1fr) 21rem;
+    gap: 0.7rem 1.2rem;
+  }
+
+  .stage { grid-area: stage }
+  .dashboard { grid-area: dashboard }
+  .jobs { grid-area: card }
+  section.board { grid-area: board }
+  .explanation { grid-area: explanation; margin-top: 0.3rem }
+}
+
+/* A phone on its side has the room at the left, where it stays while the controls scroll past. */
+@media (34rem <= width <= 60rem) and (height <= 30rem) {
+  main {
+    grid-template:
+      "stage masthead" auto
+      "stage dashboard" auto
+      "stage card" auto
+      "board board" auto / minmax(0, calc((100dvh - 3.75rem) * 1200 / 740)) minmax(13rem, 1fr);
+    gap: 0.5rem 0.9rem;
+    padding: 0.7rem;
+  }
+
+  /* It needs a box of its own, or the room would stay over the board too. */
+  .theater { display: grid; grid-area: 1 / 1 / 4 / 3; grid-template: subgrid / subgrid; gap: inherit }
+  .masthead { position: relative; grid-area: masthead }
+  .masthead h1 { font-size: 1rem }
+  .masthead p { display: none }
+  .stage { grid-area: stage }
+  .dashboard { grid-area: dashboard }
+  .jobs { grid-area: card }
+  section.board { grid-area: board; justify-self: center; width: min(100%, 26rem) }
+}

@@ -1,4 +1,4 @@
-import test_tabs { css, open_tab }
+import test_tabs { BrowserTab, css, open_tab }
 import ./rules/plane { Capsule, Point, point }
 import ./rules/room
 import ./rules/things { Kind, Thing }
@@ -43,6 +43,42 @@ test "on a phone the room stays in sight of the board, and never fills the scree
   expect tab.bounding_box(css(".stage")).y >= 0.0
   tab.resize(740, 360)
   expect tab.bounding_box(css(".stage")).height < 330.0
+}
+
+fn expect_in_sight(tab: BrowserTab, selector: Str, count: Int, width: Int, height: Int) {
+  boxes = tab.bounding_boxes(css(selector))
+  expect boxes.size == count
+  for box in boxes {
+    expect 0.0 <= box.x and box.x + box.width <= F64(width)
+    expect 0.0 <= box.y and box.y + box.height <= F64(height)
+  }
+}
+
+fn open_at(width: Int, height: Int, address: Str) -> BrowserTab {
+  tab = open_tab(address)
+  tab.resize(width, height)
+  expect not tab.overflows_horizontally(css("html"))
+    and not tab.overflows_horizontally(css(".stage"))
+  expect_in_sight(tab, ".stage, #room", 2, width, height)
+  expect_in_sight(tab, ".slider input", 3, width, height)
+  tab
+}
+
+test "on a tall tablet, the whole room and all twenty joints are in sight, with short gauges" {
+  (width, height) = each((820, 1100), (912, 1024))
+  tab = open_at(width, height, each("/", "/?puzzle=1-370x070-420x250"))
+  expect_in_sight(tab, ".board li", 20, width, height)
+  expect_in_sight(tab, ".board [role=slider]", 3, width, height)
+  expect tab.bounding_boxes(css(".gauge")).all(it => it.width < 80.0)
+}
+
+test "on a phone that's on its side, the whole room and the sliders are in sight" {
+  (width, height) = each((740, 360), (568, 320), (932, 430))
+  tab = open_at(width, height, each("/", "/?puzzle=1-370x070-420x250"))
+
+  // The room that stays beside the card mustn't go on to cover the board.
+  tab.focus("Spring 1: plain")
+  expect not tab.bounding_box(css(".stage")).overlaps(tab.bounding_box(css("section.board")))
 }
 
 fn at_home(kind: Kind) -> List<Capsule> { Thing(kind, room.home_of(kind)).shape() }

@@ -14,10 +14,19 @@
   .keys { display: none }
 }
 
-@media (max-width: 48rem) {
+@media (max-width: 48rem), (width <= 58rem) and (height >= 64rem) {
   .dashboard { display: grid; grid-template-columns: minmax(0, 1fr); gap: 0.3rem }
   .slider { display: grid; grid-template-columns: 2.4rem 1fr 4.6rem; min-height: 2.2rem }
   .slider input { grid-area: 1 / 2 }
   .keys { display: none }
   .buttons > * { flex: 1 }
+}
+
+/* Beside the room, each slider has a whole line to itself, below its reading. */
+@media (34rem <= width <= 60rem) and (height <= 30rem) {
+  .dashboard { display: grid; grid-template-columns: minmax(0, 1fr); gap: 0 }
+  .slider { display: flex }
+  .keys { display: none }
+  .buttons { flex-wrap: wrap; margin-top: 0.4rem }
+  .buttons label { flex-basis: 100% }
 }
