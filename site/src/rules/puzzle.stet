@@ -77,7 +77,17 @@ fn are_apart(bells: [Capsule]) -> Bool {
   true
 }
 
+fn is_in_range(carriage: Spot) -> Bool {
+  claim result == (60 <= carriage.x <= 960 and 70 <= carriage.y <= 305)
+
+  at = carriage.point()
+  nearest = room.within_reach(at)
+  nearest.x == at.x and nearest.y == at.y
+}
+
 fn is_in_room(bell: Spot) -> Bool {
+  claim result == (18 <= bell.x <= 992 and 18 <= bell.y <= 682)
+
   at = bell.point()
   bell_radius <= at.x <= room.wall - bell_radius and bell_radius <= at.y <= room.floor - bell_radius
 }
@@ -95,7 +105,7 @@ pub fn Layout.fault(self) -> Fault? {
 
   if @bells.is_empty() { return :no_bells }
   if @bells.size > max_bells { return :too_many_bells }
-  if room.within_reach(@carriage.point()) != @carriage.point() { return :out_of_range }
+  if not is_in_range(@carriage) { return :out_of_range }
   if not @bells.all(is_in_room) { return :outside_room }
 
   (hanging, bells) = (hanging_arm(@carriage), @bells.map(bell_shape))
