@@ -10,7 +10,8 @@ import ./rules/challenges { Challenge }
 import ./sharing
 import ./studio
 
-live sources = Challenge.all.map(challenge => Source.supplied(challenge)) + [Source.own]
+live sources = Challenge.all.map(challenge => Source.supplied(challenge))
+  + [Source.own]
   + (if studio.linked is none { [] } else { [Source.shared] })
 
 fn copy_link() {

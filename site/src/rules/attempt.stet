@@ -24,6 +24,7 @@ pub type Attempt {
 
 pub fn Attempt.new(source: Source, puzzle: Puzzle) -> Attempt {
   claim result.source == source and result.puzzle == puzzle and result.share == 0.0
+  claim identical(result.scene, puzzle.layout.scene())
 
   Attempt { source, puzzle, scene: puzzle.layout.scene() }
 }

@@ -65,13 +65,20 @@ fn are_clear(these: [Capsule], those: [Capsule]) -> Bool {
   these.all(a => those.all(b => gap(a, b) >= least_gap))
 }
 
-fn are_apart(bells: [Capsule]) -> Bool {
+// Two bells are 5 clear when their centers are 41 apart, which whole numbers settle exactly.
+fn is_apart(a: Spot, b: Spot) -> Bool {
+  is_in_room(a)
+    and is_in_room(b)
+    and (a.x - b.x) * (a.x - b.x) + (a.y - b.y) * (a.y - b.y) >= 41 * 41
+}
+
+fn are_apart(bells: [Spot]) -> Bool {
   claim result == every i in 0..bells.size {
-    every j in 0..i { gap(bells[i], bells[j]) >= 5.0 }
+    every j in 0..i { is_apart(bells[i], bells[j]) }
   }
 
   for i, bell in bells {
-    if not bells[..i].all(other => gap(bell, other) >= least_gap) { return false }
+    if not bells[..i].all(other => is_apart(bell, other)) { return false }
   }
 
   true
@@ -115,7 +122,7 @@ pub fn Layout.fault(self) -> Fault? {
   if not are_clear(bells, things_at_home) { return :bell_by_thing }
   if not are_clear(bells, room.stands) { return :bell_by_stand }
   if not are_clear(bells, hanging) { return :bell_by_arm }
-  if not are_apart(bells) { return :bell_by_bell }
+  if not are_apart(@bells) { return :bell_by_bell }
   none
 }
 
@@ -126,7 +133,7 @@ spec fn Layout.keeps_the_rules(self) -> Bool {
     and 60 <= @carriage.x <= 960
     and 70 <= @carriage.y <= 305
     and (every bell in @bells { 18 <= bell.x <= 992 and 18 <= bell.y <= 682 })
-    and are_apart(bells)
+    and are_apart(@bells)
     and are_clear(bells, hanging)
     and are_clear(bells, room.man)
     and are_clear(bells, things_at_home)
@@ -147,4 +154,13 @@ pub fn Puzzle.new(layout: Layout) -> Puzzle {
 
   if layout.fault() is some(fault) { fail fault }
   Puzzle { layout }
+}
+
+// However a puzzle was made or opened, no bell of it starts sunk into another.
+pub proof fn bells_never_overlap(puzzle: Puzzle, first: Int, second: Int) {
+  require 0 <= first < second < puzzle.layout.bells.size
+
+  spec across = puzzle.layout.bells[second].x - puzzle.layout.bells[first].x
+  spec down = puzzle.layout.bells[second].y - puzzle.layout.bells[first].y
+  claim across * across + down * down > 36 * 36
 }
