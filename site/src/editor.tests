@@ -167,3 +167,13 @@ test "two tabs that edit at once lose nothing that was put down, and never break
   expect_reason(tab, "clear of every bell")
   expect tab.stored(:local, "puzzle") == moved
 }
+
+test "random use of the editor, beside a shared puzzle of six bells, doesn't break the page" {
+  set_time_limit(180s)
+
+  tab = open_room(address: "/?puzzle=6-370x070-420x150-320x200-420x250-320x300-420x350-320x400")
+  expect bells_of(tab).size == 6
+  tab.set_frame_rate(10)
+  edit_own_puzzle(tab)
+  tab.run_random_steps(60)
+}

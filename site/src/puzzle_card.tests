@@ -126,3 +126,30 @@ test "a bell is drawn 36 across, and Forces shows its push, with the man's frict
   expect (apex - point(330, 350)).length().is_near(18.0, 0.2)
   expect ((middle - apex).cross(left - apex) / (middle - apex).dot(left - apex)).is_near(0.3, 0.02)
 }
+
+test "Forces shows a bell's push on a lamp that leans on it, which doesn't ring it" {
+  tab = open_room(address: "/?puzzle=1-370x200-170x500")
+  tab.click("Forces")
+  tab.type("Pull the blue cord", "30")
+  wait(3s)
+  apexes = List.filled_by(
+    tab.count(css(".wedge")),
+    i => helpers.points_of(tab, ".wedge:nth-of-type({i + 1})")[0],
+  )
+  expect apexes.any(it => (it - point(170, 500)).length().is_near(18.0, 0.5))
+  expect ringing(tab) == [false] and tab.attribute(css("progress"), "value") == "0"
+}
+
+// In the jobs' room, the hand that these pulls work up and down his back finishes the itch.
+test "scratching his itch in a puzzle ticks no job" {
+  set_time_limit(120s)
+
+  is_puzzle = each(false, true)
+  tab = open_room(address: if is_puzzle { "/?puzzle=1-370x200-100x100" } else { "/" })
+  for i in 0..16 {
+    tab.type("Pull the red cord", if i % 2 == 0 { "15" } else { "5" })
+    wait(500ms)
+  }
+
+  expect tallies(tab)[0] == if is_puzzle { "0 of 6 done" } else { "1 of 6 done" }
+}

@@ -1,3 +1,5 @@
+import ./ruler
+
 fn played(take showing: Walkthrough) -> Attempt {
   while not showing.is_over() { showing.step() }
   showing.attempt
@@ -8,6 +10,13 @@ test "each walkthrough solves its puzzle, with pulls that a slider can make" {
   expect showing.pulls.all(pull => pull % 10 == 0)
   ending = played(showing)
   expect ending.is_solved() and ending.ringing_count() == ending.scene.bells.size
+
+  // The ruler finds the arm right against every bell.
+  scene = ending.scene
+  touching = ruler.gaps_under(0.05, scene.arm, scene.things, bells: scene.bells)
+  for bell in 0..scene.bells.size {
+    expect touching.any(it => it.body is :link(_) and it.other == :bell(bell))
+  }
 }
 
 // A person's hand is less exact than a demonstration's, and so is another browser's sine.
