@@ -5,6 +5,7 @@ import ./puzzle { Puzzle }
 import ./remarks { Talk }
 import ./rig { Pulls, Rig }
 import ./senses
+import ./things { Kind }
 import ./world { Controls, World }
 
 // Where a puzzle came from, which decides what solving it earns.
@@ -38,6 +39,16 @@ pub fn Attempt.ringing_count(self) -> Int {
   }
 
   count
+}
+
+pub fn Attempt.put_back(edit self, kind: Kind) {
+  claim @scene.has_put_back(old @scene, kind)
+
+  // The puzzle keeps its progress, so one that's solved stays so.
+  claim identical(self, Attempt { ..old self, scene: @scene })
+  claim @is_solved() == old @is_solved()
+
+  @scene.put_back(kind)
 }
 
 // Whether some link of the arm is pressing on each of the puzzle's bells.

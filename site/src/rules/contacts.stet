@@ -161,6 +161,8 @@ pub fn Contact.is_pressed(self) -> Bool {
   @touch.push.pressure > 0.0
 }
 
+pub fn Contact.involves(self, body: Body) -> Bool { @body == body or @other == body }
+
 pub spec fn Contact.presses_on(self, body: Body) -> Bool {
   @is_pressed() and (@body == body or @other == body)
 }

@@ -2,6 +2,7 @@
 import ./jobs { Job, job_count }
 import ./remarks { Talk }
 import ./rig { Rig }
+import ./things { Kind }
 import ./world { Controls, World }
 
 pub type Game {
@@ -14,6 +15,16 @@ pub fn Game.new() -> Game { Game {} }
 
 pub fn Game.share_of(self, job: Job) -> F64 { @shares[Int(job)] }
 pub fn Game.is_done(self, job: Job) -> Bool { @share_of(job) >= 1.0 }
+
+pub fn Game.put_back(edit self, kind: Kind) {
+  claim @scene.has_put_back(old @scene, kind)
+
+  // No job loses its progress, so one that's finished stays so.
+  claim identical(self, Game { ..old self, scene: @scene })
+  claim every job: Job { @is_done(job) == old @is_done(job) }
+
+  @scene.put_back(kind)
+}
 
 // Every job counts at all times, whichever one the person is reading about.
 pub fn Game.step(edit self, rig: Rig, controls: Controls) {

@@ -1,4 +1,5 @@
-// The loose things in the room. Only gravity and what touches them can move them.
+// The loose things in the room. Only gravity and what touches them can move them, though the
+// room can put a new one in the place of one that has strayed.
 import ./friction { Friction, Touch }
 import ./joint { step_seconds }
 import ./plane { Capsule, Point, capsule, disc, point, rotated }
@@ -51,6 +52,9 @@ pub type Thing {
 }
 
 pub fn Thing.new(kind: Kind, center: Point) -> Thing { Thing { kind, center } }
+
+// How many degrees it is from upright, either way, however many times it has turned over.
+pub fn Thing.tilt(self) -> F64 { ((@angle.to_degrees() + 180.0).floor_mod(360.0) - 180.0).abs() }
 
 pub fn Thing.shape(self) -> List<Capsule> {
   @kind.outline().map(part => Capsule {

@@ -2,7 +2,7 @@
 import ./arm { Arm }
 import ./contacts { Contact }
 import ./cords { Pull }
-import ./plane { Point }
+import ./plane { Point, Zone }
 import ./rig { Pulls, Rig, cord_count }
 import ./room
 import ./route { JointIndex, joint_count }
@@ -11,6 +11,10 @@ import ./things { Kind, Thing }
 
 // A handle follows the hand at this many thousandths of its travel in a step.
 const pull_speed = 4
+
+// A thing is in its place within this many units, and this many degrees of upright.
+const max_stray = 10.0
+const max_tilt = 15.0
 
 // What a person is doing: how far they want each handle pulled, and where they want the carriage.
 pub data Controls { pulls: Pulls = [0; cord_count], carriage: Point = room.carriage_home }
@@ -43,6 +47,45 @@ pub fn World.thing(self, kind: Kind) -> Thing {
   claim result.kind == kind
 
   @things[Int(kind)]
+}
+
+pub fn World.is_out_of_place(self, kind: Kind) -> Bool {
+  thing = @thing(kind)
+  place = Zone { center: room.home_of(kind), radius: max_stray }
+  not place.has(thing.center) or thing.tilt() > max_tilt
+}
+
+// Whether this is the room `before`, with one thing put back and nothing else reset.
+pub spec fn World.has_put_back(self, before: World, kind: Kind) -> Bool {
+  thing = @things[Int(kind)]
+  is_home = thing.center == room.home_of(kind)
+    and thing.angle == 0.0
+    and thing.velocity.x == 0.0
+    and thing.velocity.y == 0.0
+    and thing.spin == 0.0
+
+  (if before.is_out_of_place(kind) { is_home } else { identical(self, before) })
+    and identical(@arm, before.arm)
+    and @pulls == before.pulls
+    and identical(@bells, before.bells)
+    and every index, other in @things {
+      index == Int(kind) or identical(other, before.things[index])
+    }
+}
+
+pub fn World.put_back(edit self, kind: Kind) {
+  claim @has_put_back(old self, kind)
+
+  // What pressed on it where it was is forgotten, and every other contact is kept.
+  claim if old @is_out_of_place(kind) {
+    identical(@contacts, (old @contacts).filter(it => not it.involves(:thing(Int(kind)))))
+  }
+
+  if not @is_out_of_place(kind) { return }
+  body = contacts.Body.thing(Int(kind))
+  @things[Int(kind)] = Thing(kind, room.home_of(kind))
+  @contacts = @contacts.filter(it => not it.involves(body))
+  @solved = @solved.filter(it => not it.involves(body))
 }
 
 // Whatever touches the soap, it never rubs with more than a twentieth of its pressure.

@@ -359,3 +359,54 @@ test "nothing sticks to a slack arm, whichever of its notches the fingertip is p
   // The soap is all one part.
   expect tries > 50 or kind == :soap
 }
+
+// A tidy room, but for one thing that's been moved and turned.
+fn disturbed(kind: Kind, by: Point, degrees: F64) -> World {
+  var world = World()
+  world.things[Int(kind)] = things.turned(kind, room.home_of(kind) + by, degrees.to_radians())
+  world
+}
+
+fn strays(world: World) -> List<Kind> { Kind.all.filter(kind => world.is_out_of_place(kind)) }
+
+test "a thing is out of place beyond 10 units or 15 degrees, and a whole turn is no tilt" {
+  kind = each(Kind.all)
+  for by in [point(0, 0), point(10, 0), point(0, -10), point(-6, 8)] {
+    for degrees in [0.0, 14.99, -14.99, 360.0, 345.01, -734.99] {
+      expect strays(disturbed(kind, by, degrees)).is_empty()
+    }
+  }
+
+  for by in [point(10.01, 0), point(0, -10.01), point(-7.1, 7.1), point(0, -5000)] {
+    expect strays(disturbed(kind, by, 0.0)) == [kind]
+  }
+
+  for degrees in [15.01, -15.01, 90.0, 180.0, -180.0, 344.99, -735.01] {
+    expect strays(disturbed(kind, point(0, 0), degrees)) == [kind]
+  }
+}
+
+test "a thing that's nearly in its place can't be put back" {
+  before = disturbed(:lamp, point(9, 0), 14.0)
+  var world = copy before
+  world.put_back(:lamp)
+  expect world == before
+}
+
+test "a thing that's put back from the air or the floor is still, and stays in its place" {
+  kind = each(Kind.all)
+  var world = disturbed(kind, point(930, 300) - room.home_of(kind), 50.0)
+  run(edit world, standard, Controls {}, each(0.3, 0.85, 3.0))
+  world.put_back(kind)
+  expect world.thing(kind) == World().thing(kind)
+  run(edit world, standard, Controls {}, 2.0)
+  expect (world.thing(kind).center - room.home_of(kind)).length() < 0.2
+}
+
+test "a lamp that's put back from the arm's grip is at once no longer carried" {
+  var world = after_hooking_lamp(900)
+  expect senses.is_aloft(world, :lamp)
+  held = copy world
+  world.put_back(:lamp)
+  expect not senses.is_gripped(world, :lamp) and world.arm == held.arm
+}
