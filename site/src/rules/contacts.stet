@@ -17,6 +17,9 @@ const man_friction = 0.3
 
 pub type Body = link(JointIndex) | thing(Int) | man | stand | bounds | bell(Int)
 
+// Two bodies that can both move, with the whole arm counted as one.
+pub type Pair = arm_and(Int) | things(Int, Int)
+
 // `touch` is as `body` feels it. The key names the same contact from one step to the next.
 pub data Contact { key: Int, body: Body, other: Body, gap: F64, touch: Touch }
 
@@ -162,6 +165,14 @@ pub fn Contact.is_pressed(self) -> Bool {
 }
 
 pub fn Contact.involves(self, body: Body) -> Bool { @body == body or @other == body }
+
+pub fn Contact.pair(self) -> Pair? {
+  match (@body, @other) {
+    (:link(_), :thing(index)) => :arm_and(index)
+    (:thing(first), :thing(second)) => :things(first, second)
+    else => none
+  }
+}
 
 pub spec fn Contact.presses_on(self, body: Body) -> Bool {
   @is_pressed() and (@body == body or @other == body)

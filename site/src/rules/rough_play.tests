@@ -11,10 +11,12 @@ import ./room
 import ./route { joint_count }
 import ./ruler { Gap }
 import ./senses
+import ./things { Kind }
 import ./world { Controls, World }
 
-// A threading and a hold on the controls, which are kept for some steps.
-data Bout { setup: Rig, controls: Controls, steps: Int }
+// A threading and a hold on the controls, which are kept for some steps. Some things may be put
+// back first.
+data Bout { setup: Rig, controls: Controls, steps: Int, put_back: List<Kind> = [] }
 
 // Generated numbers lean small, which leaves the arm in one corner. These are spread over the room.
 fn random_bouts(seed: Int, count: Int) -> List<Bout> {
@@ -45,14 +47,15 @@ fn stands_for(found: Body, measured: Body) -> Bool {
   found == measured or (measured is :link(link) and link > 0 and found == :link(link - 1))
 }
 
-fn expect_contacts_to_match(gaps: [Gap], found: [Contact]) {
+fn expect_contacts_to_match(gaps: [Gap], found: [Contact], passing: [(Body, Body)]) {
   for gap in gaps {
     // A bell may hang right beside a wall, and neither of those moves.
     if gap.body == :bounds and gap.other is :bell(_) { continue }
+
+    // Center lines that cross have no one depth, and only those that are passing ever cross.
+    width = if passing.has(sides(gap)) { max(gap.width, -6.0) } else { gap.width }
     expect gap.width >= 3.0 or found.any(it => {
-      stands_for(it.body, gap.body)
-        and stands_for(it.other, gap.other)
-        and it.gap < gap.width + 1e-6
+      stands_for(it.body, gap.body) and stands_for(it.other, gap.other) and it.gap < width + 1e-6
     })
   }
 
@@ -79,22 +82,45 @@ fn expect_no_push_from_afar(before: World, after: World, gaps: [Gap]) {
   }
 }
 
+// The two sides of a gap, with any link standing for the whole arm.
+fn sides(gap: Gap) -> (Body, Body) {
+  (if gap.body is :link(_) { :link(0) } else { gap.body }, gap.other)
+}
+
+// Which things are inside the arm or each other.
+fn overlapping(gaps: [Gap]) -> List<(Body, Body)> {
+  gaps.filter(it => it.width < 0.0 and it.other is :thing(_)).map(sides)
+}
+
+// What a thing was put back into may overlap it until they come clear, and mustn't push it.
 fn expect_sound_play(bouts: [Bout], start: World = World()) {
   var scene = copy start
   var earlier_gaps = ruler.gaps_under(3.1, scene.arm, scene.things, bells: scene.bells)
+  var passing = List<(Body, Body)>()
   for bout in bouts {
+    for kind in bout.put_back {
+      if not scene.is_out_of_place(kind) { continue }
+      scene.put_back(kind)
+      earlier_gaps = ruler.gaps_under(3.1, scene.arm, scene.things, bells: scene.bells)
+      thing = Body.thing(Int(kind))
+      passing.extend(overlapping(earlier_gaps).filter(it => it.0 == thing or it.1 == thing))
+    }
+
     for _ in 0..bout.steps {
       before = copy scene
+      passing.retain(it => overlapping(earlier_gaps).has(it))
       scene.step(bout.setup, bout.controls)
       gaps = ruler.gaps_under(3.1, scene.arm, scene.things, bells: scene.bells)
-      for gap in gaps { expect gap.width > -6.0 }
-      expect_contacts_to_match(gaps, contacts.find(scene.arm, scene.things, bells: scene.bells))
+      for gap in gaps { expect gap.width > -6.0 or passing.has(sides(gap)) }
+      found = contacts.find(scene.arm, scene.things, bells: scene.bells)
+      expect_contacts_to_match(gaps, found, passing)
       for i, joint in scene.arm.joints {
         expect joint.angle.abs() < 1.1
         expect bout.setup.springs[i] != :pinned or joint.angle == before.arm.joints[i].angle
       }
 
-      expect_no_push_from_afar(before, scene, earlier_gaps + gaps)
+      solid_gaps = (earlier_gaps + gaps).filter(it => not passing.has(sides(it)))
+      expect_no_push_from_afar(before, scene, solid_gaps)
       earlier_gaps = gaps
     }
   }
@@ -104,6 +130,25 @@ test "in rough play, solids push when they meet and not before, and nothing sink
   set_time_limit(240s)
 
   expect_sound_play(random_bouts(seed, 4))
+}
+
+// Each bout is cut in three, so that things are put back while the arm is still swinging at them.
+fn expect_sound_putting_back(seed: Int) {
+  var dice = random.new(seed), bouts = List<Bout>()
+  for bout in random_bouts(seed, 4) {
+    for _ in 0..3 {
+      put_back = Kind.all.filter(_ => dice.below(2) == 0)
+      bouts.push(Bout { ..bout, steps: bout.steps / 3, put_back })
+    }
+  }
+
+  expect_sound_play(bouts)
+}
+
+test "in rough play, a thing passes through only what it was put back into" (seed: u32) {
+  set_time_limit(240s)
+
+  expect_sound_putting_back(seed)
 }
 
 fn expect_sound_puzzle(seed: Int) {

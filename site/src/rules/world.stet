@@ -1,6 +1,6 @@
 // The arm and the things in the room, and how they move together through one step.
 import ./arm { Arm }
-import ./contacts { Contact }
+import ./contacts { Contact, Pair }
 import ./cords { Pull }
 import ./plane { Point, Zone }
 import ./rig { Pulls, Rig, cord_count }
@@ -28,6 +28,9 @@ pub type World {
   pub readonly contacts: List<Contact> = [],
   // The solver's last answer, which has the early contacts too.
   solved: List<Contact> = [],
+  // A thing may be put back where the arm or another thing is. Forcing them apart would fling one
+  // of them, so these pairs pass through each other until they come clear.
+  passing: List<Pair> = [],
 }
   // There's one thing of each kind, in the kinds' order.
   claim @things.size == Kind.all.size
@@ -86,6 +89,11 @@ pub fn World.put_back(edit self, kind: Kind) {
   @things[Int(kind)] = Thing(kind, room.home_of(kind))
   @contacts = @contacts.filter(it => not it.involves(body))
   @solved = @solved.filter(it => not it.involves(body))
+  for contact in contacts.find(@arm, @things) {
+    if contact.involves(body) and contact.gap < 0.0 and contact.pair() is some(pair) {
+      if not @passing.has(pair) { @passing.push(pair) }
+    }
+  }
 }
 
 // Whatever touches the soap, it never rubs with more than a twentieth of its pressure.
@@ -146,6 +154,8 @@ pub fn World.step(edit self, rig: Rig, controls: Controls) {
   @arm.rein_in()
 
   var found = contacts.find(@arm, @things, bells: @bells)
+  @passing.retain(pair => found.any(it => it.pair() == pair and it.gap < 0.0))
+  for pair in @passing { found.retain(it => it.pair() != pair) }
   solver.solve(edit @arm, @things, edit found, @solved)
   @contacts = found.filter(contact => not contact.is_early())
   @solved = found

@@ -410,3 +410,44 @@ test "a lamp that's put back from the arm's grip is at once no longer carried" {
   world.put_back(:lamp)
   expect not senses.is_gripped(world, :lamp) and world.arm == held.arm
 }
+
+fn is_in_arm(world: World, kind: Kind) -> Bool {
+  ruler.gaps_under(0.0, world.arm, world.things)
+    .any(it => it.body is :link(_) and it.other == :thing(Int(kind)))
+}
+
+// If they were solid at once, the hand would shove the lamp, and from 220 snatch it off its stand.
+test "a lamp that's put back into the hand that holds it stays there, and can be lifted again" {
+  set_time_limit(120s)
+
+  holding = Controls { carriage: point(290, each(305.0, 250.0, 220.0, 180.0)), pulls: [0, 900, 0] }
+  var world = after_hooking_lamp(900)
+  run(edit world, standard, holding, 2.0)
+  world.put_back(:lamp)
+  expect is_in_arm(world, :lamp)
+  run(edit world, standard, holding, 3.0)
+  expect (world.thing(:lamp).center - point(230, 518)).length() < 0.2
+  expect world.thing(:lamp).tilt() < 0.1
+
+  run(edit world, standard, Controls { carriage: point(370, 70) }, 2.0)
+  expect not is_in_arm(world, :lamp) and strays(world).is_empty()
+  run(edit world, standard, Controls { carriage: point(290, 305) }, 2.0)
+  run(edit world, standard, Controls { carriage: point(290, 305), pulls: [0, 900, 0] }, 2.0)
+  run(edit world, standard, Controls { carriage: point(290, 100), pulls: [0, 900, 0] }, 2.5)
+  expect height_of(world, :lamp) > 150.0
+}
+
+test "a lamp that's put back where the teacup stands moves neither, and the cup can follow" {
+  var world = disturbed(:lamp, point(700, 140), 0.0)
+  world.things[Int(Kind.teacup)] = Thing(:teacup, point(235, 532))
+  run(edit world, standard, Controls {}, 1.0)
+  cup = world.thing(:teacup)
+  world.put_back(:lamp)
+  run(edit world, standard, Controls {}, 2.0)
+  expect (world.thing(:lamp).center - point(230, 518)).length() < 0.2
+  expect (world.thing(:teacup).center - cup.center).length() < 0.2
+
+  world.put_back(:teacup)
+  run(edit world, standard, Controls {}, 1.0)
+  expect strays(world).is_empty() and world.passing.is_empty()
+}
