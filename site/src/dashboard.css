@@ -7,7 +7,8 @@
 /* A reading has room for two lines, and its size doesn't depend on its words, so it moves nothing. */
 .tension { flex: 1; min-width: 0; height: 2.2em; display: flex; align-items: center; justify-content: end; line-height: 1.1; text-align: right; color: var(--muted-foreground); font-variant-numeric: tabular-nums }
 
-.buttons { display: flex; align-items: center; gap: 0.4rem }
+.buttons { display: grid; grid-template-columns: 1fr 1fr; align-items: center; gap: 0.25rem 0.4rem }
+.put-back { display: grid }
 .buttons label { margin-right: 0.3rem; font-size: 0.85rem }
 
 @container (max-width: 10.2rem) {
@@ -19,7 +20,11 @@
   .slider { display: grid; grid-template-columns: 2.4rem 1fr 4.6rem; min-height: 2.2rem }
   .slider input { grid-area: 1 / 2 }
   .keys { display: none }
-  .buttons > * { flex: 1 }
+}
+
+/* Under the sliders, the buttons share one line if it's long enough. */
+@media (24rem <= width <= 48rem), (48rem < width <= 58rem) and (height >= 64rem) {
+  .buttons { grid-template-columns: repeat(4, auto) }
 }
 
 /* Beside the room, each slider has a whole line to itself, below its reading. */
@@ -27,6 +32,5 @@
   .dashboard { display: grid; grid-template-columns: minmax(0, 1fr); gap: 0 }
   .slider { display: flex }
   .keys { display: none }
-  .buttons { flex-wrap: wrap; margin-top: 0.4rem }
-  .buttons label { flex-basis: 100% }
+  .buttons { grid-template-columns: 1fr 1fr; margin-top: 0.1rem }
 }

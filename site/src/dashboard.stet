@@ -1,10 +1,12 @@
 // The sliders and buttons under the room.
 import icons { Icon }
+import widgets/menus
 import ./editor
 import ./keyboard
 import ./play
 import ./rules/cords { Tension, max_tension }
 import ./rules/rig { Cord }
+import ./rules/things { Kind }
 
 pub view Dashboard(edit shows_forces: Bool) {
   <div class="dashboard">
@@ -18,10 +20,26 @@ pub view Dashboard(edit shows_forces: Bool) {
       >
         <Icon name={icons.hand}/>"Let go"
       </button>
+      <PutBack/>
       <button class="small" on.click={play.tidy_up()}>
         <Icon name={icons.rotate_ccw}/>"Tidy up"
       </button>
     </div>
+  </div>
+}
+
+// Every thing keeps its row, so that none moves under the pointer as another falls. The button is
+// only marked as disabled, so that it can take the focus back after the last thing is put back.
+view PutBack() {
+  <div class="put-back" on.keydown={keyboard.keep_arrows(event)}>
+    <menus.Menu class="small" aria-disabled={play.strays.is_empty()}>
+      view label() { "Put back" <Icon name={icons.chevron_down}/> }
+      for kind in Kind.all {
+        <menus.MenuItem disabled={not play.strays.has(kind)} on.click={play.put_back(kind)}>
+          "Put back the {kind.name}"
+        </menus.MenuItem>
+      }
+    </menus.Menu>
   </div>
 }
 

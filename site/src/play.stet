@@ -11,6 +11,7 @@ import ./rules/joint { step_seconds }
 import ./rules/plane { Point }
 import ./rules/rig { Cord }
 import ./rules/room
+import ./rules/things { Kind }
 import ./rules/world { Controls }
 import ./rules/writhing
 import ./studio
@@ -49,6 +50,13 @@ pub live scene = if editor.is_open {
 
 pub live shown_rig = @demo?.rig else @walkthrough?.rig else workshop.setup
 pub live shown_pulls = if @is_showing { @scene.pulls } else { @controls.pulls }
+
+// The things that can be put back now.
+pub live strays: List<Kind> = if @is_showing or editor.is_open {
+  []
+} else {
+  Kind.all.filter(kind => @scene.is_out_of_place(kind))
+}
 
 task keep_moving {
   var last_frame = await Window.next_frame()
@@ -184,6 +192,14 @@ pub fn let_go() {
   stop_demo()
   set_writhing(false)
   @controls.pulls = [0; rig.cord_count]
+}
+
+pub fn put_back(kind: Kind) {
+  // The ticks and the threading are all in storage, so this can't change them.
+  claim never uses Storage
+
+  if not @strays.has(kind) { return }
+  if edit @attempt is some(playing) { playing.put_back(kind) } else { @own_game.put_back(kind) }
 }
 
 pub fn tidy_up() {

@@ -54,7 +54,9 @@ pub type Thing {
 pub fn Thing.new(kind: Kind, center: Point) -> Thing { Thing { kind, center } }
 
 // How many degrees it is from upright, either way, however many times it has turned over.
-pub fn Thing.tilt(self) -> F64 { ((@angle.to_degrees() + 180.0).floor_mod(360.0) - 180.0).abs() }
+pub fn Thing.tilt(self) -> F64 {
+  ((@angle.to_degrees() + 180.0).floor_mod(360.0) - 180.0).abs()
+}
 
 pub fn Thing.shape(self) -> List<Capsule> {
   @kind.outline().map(part => Capsule {
