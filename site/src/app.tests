@@ -1,4 +1,5 @@
 import test_tabs { BrowserTab, css, open_tab }
+import ./helpers { expect_in_sight }
 import ./rules/plane { Capsule, Point, point }
 import ./rules/room
 import ./rules/things { Kind, Thing }
@@ -43,15 +44,6 @@ test "on a phone the room stays in sight of the board, and never fills the scree
   expect tab.bounding_box(css(".stage")).y >= 0.0
   tab.resize(740, 360)
   expect tab.bounding_box(css(".stage")).height < 330.0
-}
-
-fn expect_in_sight(tab: BrowserTab, selector: Str, count: Int, width: Int, height: Int) {
-  boxes = tab.bounding_boxes(css(selector))
-  expect boxes.size == count
-  for box in boxes {
-    expect 0.0 <= box.x and box.x + box.width <= F64(width)
-    expect 0.0 <= box.y and box.y + box.height <= F64(height)
-  }
 }
 
 fn open_at(width: Int, height: Int, address: Str) -> BrowserTab {

@@ -7,7 +7,7 @@
 /* A reading has room for two lines, and its size doesn't depend on its words, so it moves nothing. */
 .tension { flex: 1; min-width: 0; height: 2.2em; display: flex; align-items: center; justify-content: end; line-height: 1.1; text-align: right; color: var(--muted-foreground); font-variant-numeric: tabular-nums }
 
-.buttons { display: grid; grid-template-columns: 1fr 1fr; align-items: center; gap: 0.25rem 0.4rem }
+.buttons { flex: 0 0 16.2rem; display: grid; grid-template-columns: 1fr 1fr; align-items: center; gap: 0.25rem 0.4rem }
 .put-back { display: grid }
 .buttons label { margin-right: 0.3rem; font-size: 0.85rem }
 

@@ -109,3 +109,12 @@ pub fn edit_own_puzzle(tab: BrowserTab) {
   open_puzzle(tab, "Your own")
   tab.click("Edit")
 }
+
+pub fn expect_in_sight(tab: BrowserTab, selector: Str, count: Int, width: Int, height: Int) {
+  boxes = tab.bounding_boxes(css(selector))
+  expect boxes.size == count
+  for box in boxes {
+    expect 0.0 <= box.x and box.x + box.width <= F64(width)
+    expect 0.0 <= box.y and box.y + box.height <= F64(height)
+  }
+}

@@ -1,6 +1,7 @@
 import test_tabs { BrowserTab, becomes_true, css, wait }
 import ./helpers {
-  all_saved, degrees_of, drag_in, is_solved, move_arm, open_room, place_of, ringing, tallies,
+  all_saved, degrees_of, drag_in, expect_in_sight, is_solved, move_arm, open_room, place_of,
+  ringing, tallies,
 }
 import ./rules/plane { Point, point }
 
@@ -198,4 +199,51 @@ test "writhing and a changed threading go on as they were, and Redo is kept" {
   wait(1050ms)
   expect helpers.handle_heights(tab)[1].is_near(485.0, 2.0)
   expect tab.is_checked("Writhe while I thread")
+}
+
+fn upset_three_things(tab: BrowserTab) {
+  knock_hat_off(tab)
+  move_arm(tab, 290, 70, 5s)
+  move_arm(tab, 370, 150, 3s)
+  topple_lamp(tab)
+  expect offered(tab) == ["lamp", "soap", "hat"]
+}
+
+fn layout_at(tab: BrowserTab, width: Int, height: Int) -> List<test_tabs.BoundingBox> {
+  tab.resize(width, height)
+  expect not tab.overflows_horizontally(css("html"))
+  expect not tab.overflows_horizontally(css(".buttons"))
+  tab.bounding_boxes(css("#room, .slider input, .buttons button, section.board"))
+}
+
+test "nothing shifts as things go out of place, and all that fitted still fits" {
+  set_time_limit(120s)
+
+  tab = open_room()
+  screens = [(390, 800), (820, 1100), (740, 360), (320, 640), (384, 800), (568, 320), (1280, 800)]
+  tidy = screens.map(((width, height)) => layout_at(tab, width, height))
+  upset_three_things(tab)
+  expect screens.map(((width, height)) => layout_at(tab, width, height)) == tidy
+
+  tab.resize(820, 1100)
+  expect_in_sight(tab, "#room, .board li, .buttons button", 1 + 20 + 3, 820, 1100)
+  tab.resize(740, 360)
+  expect_in_sight(tab, "#room, .slider input, .buttons button, .rooms", 1 + 3 + 3 + 1, 740, 360)
+}
+
+test "a finger puts a thing back on a phone, either way up" {
+  set_time_limit(120s)
+
+  (width, height) = each((390, 800), (740, 360))
+  tab = test_tabs.open_blank_tab()
+  tab.add_touch_screen()
+  tab.visit("/?puzzle=1-370x150-420x330")
+  tab.set_frame_rate(20)
+  tab.resize(width, height)
+  topple_lamp(tab)
+  tab.tap("Put back")
+  expect_in_sight(tab, "[role=menuitem]", 4, width, height)
+  tab.tap("Put back the soap")
+  expect_upright_at(tab, "soap", 80, 522)
+  expect offered(tab) == ["lamp"]
 }
