@@ -197,6 +197,8 @@ pub fn let_go() {
 pub fn put_back(kind: Kind) {
   // The ticks and the threading are all in storage, so this can't change them.
   claim never uses Storage
+  claim identical(@controls, old @controls) and identical(@writhed_seconds, old @writhed_seconds)
+  claim if old @attempt is not none { identical(@own_game, old @own_game) }
 
   if not @strays.has(kind) { return }
   if edit @attempt is some(playing) { playing.put_back(kind) } else { @own_game.put_back(kind) }

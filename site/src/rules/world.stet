@@ -53,6 +53,14 @@ pub fn World.thing(self, kind: Kind) -> Thing {
 }
 
 pub fn World.is_out_of_place(self, kind: Kind) -> Bool {
+  spec across = @thing(kind).center.x - room.home_of(kind).x
+  spec down = @thing(kind).center.y - room.home_of(kind).y
+  claim if across.abs() <= 1e4 and down.abs() <= 1e4 {
+    excess = across * across + down * down - 10.0 * 10.0
+    is_tilted = @thing(kind).tilt() > 15.0
+    if result { excess >= -0.001 or is_tilted } else { excess <= 0.001 and not is_tilted }
+  }
+
   thing = @thing(kind)
   place = Zone { center: room.home_of(kind), radius: max_stray }
   not place.has(thing.center) or thing.tilt() > max_tilt
@@ -131,6 +139,9 @@ pub fn World.step(edit self, rig: Rig, controls: Controls) {
       @solved.any(it => it.is_below(i)) or @arm.is_at_rest(i)
     }
   }
+
+  // Only putting a thing back lets it pass through anything.
+  claim every pair in @passing { (old @passing).has(pair) }
 
   // The bells stay where they were hung.
   claim identical(@bells, old @bells)
