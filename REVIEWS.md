@@ -48,3 +48,51 @@ Each was seen on the page, in a fresh browser, and on Standard unless another pa
 Three limits that the owner has already accepted are as README.md says. `?rig=rrrr-ll-m` opens with
 no notice. So does `?puzzle=1-060x070-900x100`, whose bell is out of reach. And in Ding-dong on
 Question mark, red at 100 and then blue at 100 and 80 lever the carriage 44 units from its place.
+
+## 2027-01-09, a second look
+
+**No bug was found.** This review looked where the one above didn't.
+
+### What was tried
+
+- The built page in Chromium: all eleven demonstrations, blocked storage, Back to a cached page, a
+  tab frozen through another's edit, a hundred Undos and Redos across reloads, a damaged link's
+  notice among other messages, two mouse buttons at once, A, S and D from nine controls, high
+  contrast, and the editor on phones down to 320 wide.
+- Three minutes of writhing among five bells, with Forces on. It kept 60 frames a second, with about
+  5 MB of heap, and ran at 27 frames on a processor six times slower.
+- With the rules alone, 12,000 random plays, with cords flipped and joints pinned under tension, and
+  bells close around the arm. Each was then held, and let go. No contact was 12 units deep at any
+  step, and none stayed over 3. Nothing left the room, kept shaking or stayed knotted. Nine ended
+  with a thing on a slack arm, and on the page each such arm was propped against something.
+- Also with the rules alone, an hour's idling and each job's last pose held for five minutes, in
+  which nothing crept by 2 units. And every pull of one cord, on each pattern, in the last three
+  puzzles.
+
+### For the owner to decide
+
+Each was seen on the page, in a fresh browser, and on Standard unless another pattern is named.
+
+1. **Elbow's hint says "No pattern will do", but two do.** On Question mark, pull red to 29, at once
+   or a notch at a time, and it's solved and ticked. Red at 28 or 30 doesn't solve it. On Stiff
+   fingers, turn on *Writhe while I thread* and touch nothing, and it's ticked after 113 seconds.
+   Both are outside the search that its ticket asked for. They add to point 4 above.
+2. **A slip of the finger changes your own puzzle, and there's no Undo for it.** At 390 by 800, solve
+   your own puzzle with red at 30, press Edit, and tap the bell with a finger that slides one pixel.
+   The bell moves to (423, 250), and the puzzle has to be solved again before it gives a link. At 320
+   by 568, Remove bell appears under the left of Edit. With two bells, a second tap there half a
+   second later removes one.
+3. **A drag whose release is lost goes on under a bare mouse.** Press the left guide of red's joint
+   1, and with no release, move down the middle guides with no button held. All that it passes are
+   rethreaded, and the board shows a threading that isn't saved. The lost release was staged through
+   Chromium's debugging protocol. The menu that Ctrl-click opens on a Mac may do the same, but that
+   couldn't be tried here.
+4. **A slider at 0 can leave its cord pulled.** Pull gold to 100, and tap A once. Red's slider stays
+   at 0, but reads "3% taut, slipping", and neither Home nor Left on it slackens the cord.
+5. **A spring's tooltip covers the next spring, and takes its click.** Rest the mouse on spring 5,
+   move down to spring 6 and click. In three tries of four, it took a second click to change it.
+6. **The tea counts with the cup on its side.** Move to (900, 70), grip the cup from (870, 305) with
+   gold at 75, and raise it to (870, 200). Move to (730, 300) and pull blue to 10. The job is ticked,
+   and he says "Lovely", with the cup tipped 84 degrees away from him.
+7. **Next job also tidies up, and neither the page nor README.md says so.** Finish The lamp and press
+   it. The lamp is back on its stand and gold is let go, where choosing a job's tab keeps the room.
