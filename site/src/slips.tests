@@ -1,6 +1,10 @@
 // A slip of the finger or the mouse mustn't change the person's own puzzle.
+import math { tau }
+import random
 import test_tabs { BrowserTab, becomes_true, css, wait }
-import ./helpers { bells_of, edit_own_puzzle, is_solved, open_puzzle, open_room, place_of }
+import ./helpers {
+  all_saved, bells_of, edit_own_puzzle, is_solved, open_puzzle, open_room, place_of,
+}
 import ./rules/plane { Point, point }
 
 with test_tabs
@@ -88,4 +92,63 @@ test "a double tap on Edit changes nothing, wherever on it the finger lands" {
     expect bells.size == 2 and bells_of(tab) == bells
     expect place_of(tab, ".carriage") == first_carriage
   }
+}
+
+fn heading(dice_roll: F64) -> Point { plane.rotated(point(1, 0), dice_roll * tau) }
+
+test "however a press wanders within 8 pixels it only chooses, and just past them it drags" {
+  set_time_limit(120s)
+
+  (width, height) = each((320, 800), (740, 360), (1280, 800))
+  tab = solve_and_edit(width, height)
+  solved = all_saved(tab)
+  grips = [
+    (first_bell, first_bell),
+    (first_carriage, first_carriage),
+    (point(370, 330), first_carriage),
+  ]
+  var dice = random.new(width)
+  for pointer in Pointer.all {
+    for (at, piece) in grips {
+      reaches = [8.0 * dice.float(), 7.9, 7.9, 8.0 * dice.float()]
+      press_and_slide(tab, pointer, at, reaches.map(it => heading(dice.float()) * it))
+      expect place_of(tab, ".piece.chosen") == piece and all_saved(tab) == solved
+    }
+  }
+
+  // Each of these is a slide of less than 8 pixels along either axis.
+  for pointer in Pointer.all {
+    from = bells_of(tab)[0]
+    press_and_slide(tab, pointer, from, [point(3, -3), point(6, -6)])
+    moved = point(6, -6) * (1200.0 / tab.bounding_box(css("#room")).width)
+    expect (bells_of(tab)[0] - from - moved).length() <= 1.0
+  }
+}
+
+// Where the matches are on the page, however far that's scrolled.
+fn boxes_at(tab: BrowserTab, screen: (Int, Int), selector: Str) -> List<test_tabs.BoundingBox> {
+  tab.resize(screen.0, screen.1)
+  expect not tab.overflows_horizontally(css(".instructions"))
+  top = tab.bounding_box(css("main")).y
+  tab.bounding_boxes(css(selector)).map(it => test_tabs.BoundingBox { ..it, y: it.y - top })
+}
+
+test "on any screen, nothing that edits the puzzle appears where Edit just was" {
+  set_time_limit(240s)
+
+  upright = List.filled_by(26, i => (320 + 29 * i, 800))
+  screens = upright + [(568, 320), (667, 375), (740, 360), (932, 430), (820, 1100), (1920, 1080)]
+  tab = if each(false, true) { solve_and_edit(1280, 800) } else { open_editor() }
+  editing = screens.map(it => boxes_at(tab, it, ".stage, .instructions button:not(.primary)"))
+  tab.click("Done")
+  for i, screen in screens {
+    button = boxes_at(tab, screen, ".instructions .primary")[0]
+    expect editing[i].size == 3 and not editing[i].any(it => it.overlaps(button))
+  }
+}
+
+fn open_editor() -> BrowserTab {
+  tab = open_room()
+  edit_own_puzzle(tab)
+  tab
 }
