@@ -11,11 +11,15 @@ import ./rules/room
 import ./rules/route { joint_count }
 import ./studio
 
+// A pointer may slide this many screen pixels from where it pressed a piece, and only choose it.
+const max_slip = 8.0
+
 // The bell after the last is a new one.
 pub type Piece = carriage | bell(Int)
 
-// What's carrying the piece. A pointer keeps it as far away as it was when it was pressed.
-type Carrier = pointer(id: Int, offset: Point) | keys
+// What's carrying the piece. A pointer keeps it as far away as it was when it was pressed. Until
+// that press becomes a drag, `choosing_at` is where on the screen it was made.
+type Carrier = pointer(id: Int, offset: Point, choosing_at: Point?) | keys
 
 // A piece on its way, which may be anywhere until it's put down.
 data Carry { piece: Piece, to: Spot, by: Carrier, edit_count: Int }
@@ -85,6 +89,7 @@ fn carry_to(piece: Piece, target: Point, by: Carrier) {
 
 fn put_down() {
   carried = @carry.take() else return
+  if carried.by is :pointer(_, _, some(_)) { return }
   change = edit_for(@saved_layout, carried)
   attempt_edit(change, refusal: if change is :add_bell(_) { "" } else { "That's been put back. " })
 }
@@ -117,26 +122,27 @@ fn pieces() -> List<Piece> {
 }
 
 // A press takes the nearest piece within `reach`. On the bare wall, it brings a new bell.
-pub fn press(id: Int, at: Point, reach: F64) {
-  if @carry?.by is some(:pointer(_, _)) { return }
+pub fn press(id: Int, at: Point, on_screen: Point, reach: F64) {
+  if @carry?.by is some(:pointer(_, _, _)) { return }
   put_down()
   nearest = pieces().min_by(it => distance_to(it, at)) else panic("there's always a carriage")
   if distance_to(nearest, at) <= reach {
     from = spot_of(nearest).point()
-    carry_to(nearest, from, :pointer(id, from - at))
+    carry_to(nearest, from, :pointer(id, from - at, on_screen))
   } else if at.x < room.wall {
-    carry_to(:bell(@layout.bells.size), at, :pointer(id, point(0, 0)))
+    carry_to(:bell(@layout.bells.size), at, :pointer(id, point(0, 0), none))
   }
 }
 
-pub fn drag(id: Int, at: Point) {
-  Carry { piece, by: :pointer(holder, offset), .. } = copy @carry else return
-  if holder == id { carry_to(piece, at + offset, :pointer(id, offset)) }
+pub fn drag(id: Int, at: Point, on_screen: Point) {
+  Carry { piece, by: :pointer(holder, offset, choosing_at), .. } = copy @carry else return
+  if choosing_at is some(start) and (on_screen - start).length() <= max_slip { return }
+  if holder == id { carry_to(piece, at + offset, :pointer(id, offset, none)) }
 }
 
 // An interrupted touch leaves the piece where it was.
 pub fn release(id: Int, is_canceled: Bool) {
-  if @carry?.by is some(:pointer(holder, _)) and holder == id {
+  if @carry?.by is some(:pointer(holder, _, _)) and holder == id {
     if is_canceled { @carry = none } else { put_down() }
   }
 }
@@ -151,7 +157,7 @@ table heading_for(key: Str) -> Point? {
 
 // A piece stays in hand from one arrow to the next, so that it can cross the arm or the man.
 pub fn press_key(event: KeyEvent) {
-  if keyboard.is_for_browser(event) or @carry?.by is some(:pointer(_, _)) { return }
+  if keyboard.is_for_browser(event) or @carry?.by is some(:pointer(_, _, _)) { return }
   if heading_for(event.key) is some(heading) {
     stride = if event.shift { 10.0 } else { 1.0 }
     carry_to(copy @chosen, spot_of(@chosen).point() + heading * stride, :keys)

@@ -23,6 +23,7 @@ type Hold = handle(cord: Cord, offset: F64) | carriage(offset: Point)
 var holds = Map<Int, Hold>()
 
 fn position(event: PointerEvent) -> Point { point(event.x, event.y) * (room.width / event.width) }
+fn on_screen(event: PointerEvent) -> Point { point(event.client_x, event.client_y) }
 
 fn press(event: PointerEvent) {
   if event.button != 0 { return }
@@ -31,7 +32,7 @@ fn press(event: PointerEvent) {
   if editor.is_open {
     // A bell on a phone is much smaller than a fingertip.
     reach = if event.touch { 14.0 * room.width / event.width } else { 4.0 }
-    return editor.press(event.id, at, reach)
+    return editor.press(event.id, at, on_screen(event), reach)
   }
 
   if handles.cord_at(at.x) is some(cord) {
@@ -46,7 +47,7 @@ fn press(event: PointerEvent) {
 }
 
 fn drag(event: PointerEvent) {
-  editor.drag(event.id, position(event))
+  editor.drag(event.id, position(event), on_screen(event))
   hold = @holds.get(event.id) else return
   match hold {
     :handle(cord, offset) => play.pull(cord, handles.pull_at(position(event).y + offset))
