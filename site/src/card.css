@@ -13,6 +13,12 @@
 .instructions > :global(.primary) { min-width: 7.2rem }
 progress { flex: none; width: 5rem }
 
+/* Edit keeps the top right corner, whatever the words and tools around it. So a second tap there finds Done, and never something that edits. */
+.own { display: grid; grid-template: "words tools edit" / minmax(11.5rem, 1fr) auto 7.2rem }
+.own > :global(p) { grid-area: words }
+.own > :global(.tools) { grid-area: tools; display: flex; flex-wrap: wrap; align-items: center; gap: inherit }
+.own > :global(.primary) { grid-area: edit; align-self: start; min-width: 0; margin-top: 0.35rem }
+
 /* The card is narrow on a phone, either way up, and beside the board on a tall tablet. */
 @media (max-width: 48rem), (width <= 60rem) and (height <= 30rem), (width <= 58rem) and (height >= 64rem) {
   .top { flex-wrap: wrap }
@@ -22,6 +28,11 @@ progress { flex: none; width: 5rem }
   .top :global([role=tab]) { min-height: 2.1rem }
   .instructions :global(p) { flex-basis: 100%; min-height: 3.9em; font-size: 0.9rem }
   progress { flex: 1 }
+  .own { grid-template: "tools edit" "words words" / minmax(0, 1fr) 5.5rem }
+  .own > :global(.tools) { column-gap: 0.3rem }
+  .own progress { min-width: 3rem }
+  .own > :global(.primary) { margin-top: 0; padding-inline: 0.3rem }
+  .own > :global(.tools > button) { padding-inline: 0.3rem }
 }
 
 @media (34rem <= width <= 60rem) and (height <= 30rem) {

@@ -16,7 +16,7 @@ pub view Card() {
       if play.open_source is some(source) { <PuzzleTabs source={source}/> } else { <JobTabs/> }
     </div>
     <tabs.Panel id="list">
-      <div class="instructions">
+      <div class="instructions" class.own={play.open_source == :own}>
         if play.shown_attempt is some(attempt) {
           <PuzzleInstructions attempt={attempt}/>
         } else {

@@ -61,10 +61,14 @@ view Editing() {
       <span class="keys">"Keys: Tab, arrows, Shift to hurry, Enter."</span>
     </small>
   </p>
-  <button class="small" on.click={editor.add_bell()}><Icon name={icons.plus}/>"Add a bell"</button>
-  <button class="small" disabled={editor.chosen == :carriage} on.click={editor.remove_bell()}>
-    <Icon name={icons.minus}/>"Remove bell"
-  </button>
+  <div class="tools">
+    <button class="small" on.click={editor.add_bell()}>
+      <Icon name={icons.plus}/>"Add a bell"
+    </button>
+    <button class="small" disabled={editor.chosen == :carriage} on.click={editor.remove_bell()}>
+      <Icon name={icons.minus}/>"Remove bell"
+    </button>
+  </div>
 }
 
 view Playing(attempt: Attempt) {
@@ -87,10 +91,14 @@ view Playing(attempt: Attempt) {
       <span class="count">"{attempt.ringing_count()} of {attempt.scene.bells.size} ringing."</span>
     </small>
   </p>
-  <Progress share={attempt.share}/>
   if attempt.source == :own {
-    <button class="small" disabled={studio.own.link() is none} on.click={copy_link()}>
-      <Icon name={icons.link}/>"Copy its link"
-    </button>
+    <div class="tools">
+      <Progress share={attempt.share}/>
+      <button class="small" disabled={studio.own.link() is none} on.click={copy_link()}>
+        <Icon name={icons.link}/>"Copy its link"
+      </button>
+    </div>
+  } else {
+    <Progress share={attempt.share}/>
   }
 }
