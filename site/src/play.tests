@@ -69,3 +69,45 @@ test "writhing goes on through rethreading and steering, until a handle is taken
   wait(2s)
   expect handle_heights(tab)[1] == 260.0 and not tab.is_checked("Writhe while I thread")
 }
+
+test "Let go during Show me leaves the lamp in the air, and a second Let go drops it" {
+  set_time_limit(120s)
+
+  tab = open_room()
+  move_arm(tab, 290, 305, 2s)
+  tab.type("Pull the gold cord", "90")
+  wait(2s)
+  move_arm(tab, 290, 240, 3s)
+  tab.click("Show me")
+  wait(1s)
+  tab.click("Let go")
+  expect tab.is_visible("Show me")
+  wait(3s)
+  expect tab.value("Pull the gold cord") == "90" and place_of(tab, "[data-kind=lamp]").y < 480.0
+
+  tab.click("Let go")
+  wait(3s)
+  expect tab.value("Pull the gold cord") == "0" and place_of(tab, "[data-kind=lamp]").y > 510.0
+}
+
+test "Let go during a puzzle's Show me leaves the person's handles as they were" {
+  tab = open_room()
+  helpers.open_puzzle(tab, "Ding")
+  tab.type("Pull the red cord", "20")
+  tab.click("Show me")
+  expect becomes_true(4s, () => tab.value("Pull the gold cord") == "40")
+  tab.click("Let go")
+  expect tab.is_visible("Show me")
+  expect tab.value("Pull the red cord") == "20" and tab.value("Pull the gold cord") == "0"
+}
+
+test "Let go during Show me leaves the arm writhing" {
+  tab = open_room()
+  tab.click("Writhe while I thread")
+  tab.click("Show me")
+  wait(500ms)
+  tab.click("Let go")
+  wait(2050ms)
+  expect tab.is_visible("Show me") and tab.is_checked("Writhe while I thread")
+  expect handle_heights(tab)[1].is_near(485.0, 2.0)
+}
