@@ -189,6 +189,16 @@ pub fn steer(target: Point) {
 }
 
 pub fn let_go() {
+  // It ends any demonstration, and then the person has their rooms and handles as they left them.
+  spec was_showing = old @demo is not none or old @walkthrough is not none
+  claim @demo is none and @walkthrough is none
+  claim identical(@own_game, old @own_game) and identical(@attempt, old @attempt)
+  claim if was_showing {
+    identical(@controls, old @controls) and identical(@writhed_seconds, old @writhed_seconds)
+  } else {
+    @controls.pulls.all(pull => pull == 0) and @writhed_seconds is none
+  }
+
   stop_demo()
   set_writhing(false)
   @controls.pulls = [0; rig.cord_count]

@@ -111,3 +111,42 @@ test "Let go during Show me leaves the arm writhing" {
   expect tab.is_visible("Show me") and tab.is_checked("Writhe while I thread")
   expect handle_heights(tab)[1].is_near(485.0, 2.0)
 }
+
+// These start with every cord slack, so Let go has nothing of theirs to release.
+test "from the start of any Show me, Let go leaves the page just as Stop does" {
+  (list, title) = each(("Jobs", "The lamp"), ("Puzzles", "Slalom"))
+  tab = open_room()
+  tab.click(list)
+  tab.click(title)
+  tab.type("Pull the blue cord", "5")
+  before = tab.screen()
+  for button in ["Stop", "Let go"] {
+    tab.click("Show me")
+    expect tab.is_enabled(button)
+    tab.click(button)
+    expect tab.screen() == before
+  }
+}
+
+test "Tidy up, a slider and a key end a demonstration and then act" {
+  tab = open_room()
+  tab.click(each("Jobs", "Puzzles"))
+  tab.type("Pull the gold cord", "30")
+  tab.click("Show me")
+  gold = match each(0..3) {
+    0 => {
+      tab.click("Tidy up")
+      "0"
+    }
+    1 => {
+      tab.type("Pull the gold cord", "10")
+      "10"
+    }
+    else => {
+      tab.press("w")
+      "29"
+    }
+  }
+
+  expect tab.is_visible("Show me") and tab.value("Pull the gold cord") == gold
+}
