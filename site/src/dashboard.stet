@@ -15,7 +15,7 @@ pub view Dashboard(edit shows_forces: Bool) {
       <label><input type="checkbox" role="switch" checked={edit @shows_forces}/>"Forces"</label>
       <button
         class="small"
-        disabled={play.shown_pulls.all(pull => pull == 0)}
+        disabled={not play.is_showing and play.shown_pulls.all(pull => pull == 0)}
         on.click={play.let_go()}
       >
         <Icon name={icons.hand}/>"Let go"

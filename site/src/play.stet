@@ -138,7 +138,8 @@ pub fn open_puzzle(source: Source) {
 }
 
 fn start_puzzle(source: Source) {
-  let_go()
+  stop_demo()
+  release_handles()
   @attempt = Attempt(source, match source {
     :supplied(challenge) => challenge.puzzle()
     :own => studio.own.puzzle
@@ -199,7 +200,10 @@ pub fn let_go() {
     @controls.pulls.all(pull => pull == 0) and @writhed_seconds is none
   }
 
-  stop_demo()
+  if @demo is none and @walkthrough is none { release_handles() } else { stop_demo() }
+}
+
+fn release_handles() {
   set_writhing(false)
   @controls.pulls = [0; rig.cord_count]
 }
@@ -216,7 +220,8 @@ pub fn put_back(kind: Kind) {
 
 pub fn tidy_up() {
   if @attempt is some(playing) { return start_puzzle(copy playing.source) }
-  let_go()
+  stop_demo()
+  release_handles()
   @own_game = Game()
   @controls = Controls {}
 }
