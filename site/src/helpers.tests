@@ -77,6 +77,18 @@ pub fn lift_lamp(tab: BrowserTab) {
   move_arm(tab, 290, 100, 3s)
 }
 
+pub fn topple_lamp(tab: BrowserTab) {
+  tab.type("Pull the blue cord", "50")
+  wait(4s)
+  tab.click("Let go")
+  wait(3s)
+}
+
+pub fn put_back(tab: BrowserTab, name: Str) {
+  tab.click("Put back")
+  tab.click("Put back the {name}")
+}
+
 pub fn open_puzzle(tab: BrowserTab, title: Str) {
   tab.click("Puzzles")
   tab.click(css("[role=tab]", text: title))

@@ -1,7 +1,7 @@
 import test_tabs { BrowserTab, becomes_true, css, wait }
 import ./helpers {
   all_saved, degrees_of, drag_in, expect_in_sight, is_solved, move_arm, open_room, place_of,
-  ringing, tallies,
+  put_back, ringing, tallies, topple_lamp,
 }
 import ./rules/plane { Point, point }
 
@@ -25,21 +25,9 @@ fn offered(tab: BrowserTab) -> List<Text> {
   names
 }
 
-fn put_back(tab: BrowserTab, name: Str) {
-  tab.click("Put back")
-  tab.click("Put back the {name}")
-}
-
 fn knock_hat_off(tab: BrowserTab) {
   move_arm(tab, 900, 70, 6s)
   expect is_on_floor(tab, "hat")
-}
-
-fn topple_lamp(tab: BrowserTab) {
-  tab.type("Pull the blue cord", "50")
-  wait(4s)
-  tab.click("Let go")
-  wait(3s)
 }
 
 test "only a thing that's out of place can be put back, and the keyboard does it" {
