@@ -1,7 +1,14 @@
 // How the page shows that a thing is passing through what it was put back into.
+import random
 import test_tabs { BrowserTab, css, wait }
-import ./helpers { drag_in, expect_in_sight, move_arm, open_room, place_of, put_back, topple_lamp }
-import ./rules/plane { point }
+import ./helpers {
+  arm_points, degrees_of, drag_in, expect_in_sight, move_arm, open_room, place_of, put_back,
+  topple_lamp,
+}
+import ./rules/arm { link_radius }
+import ./rules/plane { Capsule, point, rotated }
+import ./rules/room
+import ./rules/ruler
 import ./rules/things { Kind }
 
 with test_tabs
@@ -94,11 +101,77 @@ test "the words are within the room on any screen, move nothing, and let a drag 
     }
   }
 
-  (box, room) = (tab.bounding_box(css(".passage")), tab.bounding_box(css("#room")))
-  middle = point(box.x + box.width / 2.0 - room.x, box.y + box.height / 2.0 - room.y)
-  on_words = middle * (1200.0 / room.width)
+  (box, picture) = (tab.bounding_box(css(".passage")), tab.bounding_box(css("#room")))
+  middle = point(box.x + box.width / 2.0 - picture.x, box.y + box.height / 2.0 - picture.y)
+  on_words = middle * (room.width / picture.width)
   drag_in(tab, "#room", on_words, on_words - point(0, 125))
   wait(2s)
   expect place_of(tab, ".carriage").y.is_near(150.0, 1.0) and words(tab) == ""
   expect screens.map(it => layout_at(tab, it)) == silent
+}
+
+// A thing's solid shape, where the page has drawn it.
+fn drawn(tab: BrowserTab, kind: Kind) -> List<Capsule> {
+  thing = "[data-kind={kind.name}]"
+  (center, angle) = (place_of(tab, thing), degrees_of(tab, thing).to_radians())
+  kind.outline().map(it => Capsule {
+    from: center + rotated(it.from, angle),
+    to: center + rotated(it.to, angle),
+    radius: it.radius,
+  })
+}
+
+fn drawn_arm(tab: BrowserTab) -> List<Capsule> {
+  joints = arm_points(tab)
+  List.filled_by(20, i => Capsule { from: joints[i], to: joints[i + 1], radius: link_radius(i) })
+}
+
+// Whatever is drawn deep inside something is see-through. Whatever is see-through or named is at
+// least touching, as nearly as the drawing can tell. Returns whether anything is see-through.
+fn expect_honest_drawing(tab: BrowserTab) -> Bool {
+  (ghosts, said) = (see_through(tab), words(tab))
+  names = Kind.all.map(it => Text(it.name)) + ["arm"]
+  shapes = Kind.all.map(kind => drawn(tab, kind)) + [drawn_arm(tab)]
+  var touching = List<Kind>(), is_named = false
+  for i, kind in Kind.all {
+    for j, name in names {
+      if i == j { continue }
+      gaps = shapes[i].flat_map(a => shapes[j].map(b => ruler.clearance(a, b)))
+      expect gaps.all(it => it > -6.0) or ghosts.has(kind)
+      if gaps.all(it => it > 0.3) { continue }
+      touching.push(kind)
+      if said == "The {kind.name} passes through the {name} until they're clear." {
+        is_named = true
+      }
+    }
+  }
+
+  expect ghosts.all(kind => touching.has(kind))
+  expect if ghosts.is_empty() { said == "" } else { is_named }
+  not ghosts.is_empty()
+}
+
+test "in random play, nothing that looks solid is passed through, and nothing clear is see-through" {
+  set_time_limit(180s)
+
+  var dice = random.new(each(1..=3)), sightings = 0
+  tab = open_room()
+  for _ in 0..6 {
+    for cord in ["red", "gold", "blue"] {
+      tab.type("Pull the {cord} cord", "{dice.below(2) * dice.below(70)}")
+    }
+
+    move_arm(tab, F64(80 + dice.below(400)), F64(220 + dice.below(85)), 1500ms)
+    if expect_honest_drawing(tab) { sightings += 1 }
+    for kind in Kind.all {
+      if (place_of(tab, "[data-kind={kind.name}]") - room.home_of(kind)).length() < 11.0 {
+        continue
+      }
+
+      put_back(tab, kind.name)
+      if expect_honest_drawing(tab) { sightings += 1 }
+    }
+  }
+
+  expect sightings > 0
 }
