@@ -156,7 +156,8 @@ test "in random play, nothing that looks solid is passed through, and nothing cl
 
   var dice = random.new(each(1..=3)), sightings = 0
   tab = open_room()
-  for _ in 0..6 {
+  for round in 0..20 {
+    if round >= 6 and sightings > 0 { break }
     for cord in ["red", "gold", "blue"] {
       tab.type("Pull the {cord} cord", "{dice.below(2) * dice.below(70)}")
     }

@@ -4,6 +4,10 @@ svg.bolted { cursor: default }
 svg.editing { cursor: crosshair }
 svg.held { cursor: grabbing }
 
+/* It lies over the top of the room, so it's in view when the room is, and it takes no space and no presses. */
+.notice { position: absolute; inset: 0.3rem 0.3rem auto; margin: 0; text-align: center; pointer-events: none; user-select: none }
+.passage { display: inline-block; padding: 0.15rem 0.6rem; border: 1.5px dashed var(--ink); border-radius: 0.7rem; background: #fffdf6e6; color: var(--ink); font-size: 0.9rem; line-height: 1.25 }
+
 /* The bubble is too small to read on a phone, so there his words are a subtitle. Elsewhere they're for screen readers. */
 .speech { position: absolute; inset: auto 0 0; margin: 0; opacity: 0; pointer-events: none }
 
@@ -11,6 +15,7 @@ svg.held { cursor: grabbing }
 @media (max-width: 48rem), (width <= 60rem) and (height <= 30rem) {
   svg { width: calc(100% * 1200 / 1010) }
   svg :global(.bubble) { display: none }
+  .passage { font-size: 0.75rem }
   .speech { position: static; min-height: 1.7rem; opacity: 1; background: #8a5d3f; color: #fffdf6; font: italic 0.85rem/1.4rem var(--font-heading); text-align: center }
 }
 

@@ -11,10 +11,12 @@ import ./pictures/man { Man }
 import ./pictures/scenery { Scenery }
 import ./pictures/scratcher { Scratcher }
 import ./play
+import ./rules/contacts { Pair }
 import ./rules/plane { Point, point }
 import ./rules/remarks { Remark }
 import ./rules/rig { Cord }
 import ./rules/room
+import ./rules/things { Kind }
 
 // What a pointer has hold of, and how far that was from the pointer when it was pressed.
 type Hold = handle(cord: Cord, offset: F64) | carriage(offset: Point)
@@ -80,6 +82,17 @@ live remark: Remark? = if editor.is_open {
 
 live mood = @remark.map(remarks.mood_of) else :calm
 
+live passing = play.scene.passing_pairs()
+
+fn describe(pair: Pair) -> Text {
+  (thing, other) = match pair {
+    :arm_and(index) => (Kind.all[index].name, "arm")
+    :things(first, second) => (Kind.all[second].name, Kind.all[first].name)
+  }
+
+  "The {thing} passes through the {other} until they're clear."
+}
+
 pub view Stage(shows_forces: Bool) {
   // It can take the focus, so that after a press in it the arrows move the carriage.
   <div
@@ -113,7 +126,9 @@ pub view Stage(shows_forces: Bool) {
           key={remarks.words(remark).0}
         />
       }
-      for thing in play.scene.things key thing.kind { <LooseThing thing={thing}/> }
+      for thing in play.scene.things key thing.kind {
+        <LooseThing thing={thing} is_passing={@passing.any(pair => pair.has(Int(thing.kind)))}/>
+      }
       if play.shown_attempt is some(attempt) {
         <Bells scene={play.scene} share={attempt.share}/>
       } else if not play.shown.is_done(checklist.chosen) {
@@ -132,6 +147,9 @@ pub view Stage(shows_forces: Bool) {
       if shows_forces { <Forces scene={play.scene}/> }
       if editor.is_open { <editor.Rings/> }
     </svg>
+    <p class="notice" role="status">
+      if @passing.first() is some(pair) { <span class="passage">{describe(pair)}</span> }
+    </p>
     <p class="speech" role="status">
       if @remark is some(remark) { "“{remarks.words(remark).0} {remarks.words(remark).1}”" }
     </p>

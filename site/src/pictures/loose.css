@@ -1,4 +1,5 @@
 .thing { stroke: var(--ink); stroke-width: 3; stroke-linejoin: round; stroke-linecap: round }
+.passing { fill-opacity: 0.4; stroke-dasharray: 7 6; stroke-linecap: butt }
 .china { fill: #fffdf6 }
 .cup-handle { fill: none; stroke-width: 9 }
 .cup-handle-glaze { fill: none; stroke: #fffdf6; stroke-width: 3.5 }

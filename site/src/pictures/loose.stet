@@ -1,9 +1,10 @@
 // The loose things, each drawn around its center of mass.
 import ../rules/things { Thing }
 
-pub view LooseThing(thing: Thing) {
+pub view LooseThing(thing: Thing, is_passing: Bool) {
   <g
     class="thing"
+    class.passing={is_passing}
     data-kind={thing.kind.name}
     transform="translate({thing.center.x.to_fixed(1)} {thing.center.y.to_fixed(1)}) rotate({thing.angle.to_degrees().to_fixed(1)})"
   >

@@ -20,6 +20,13 @@ pub type Body = link(JointIndex) | thing(Int) | man | stand | bounds | bell(Int)
 // Two bodies that can both move, with the whole arm counted as one.
 pub type Pair = arm_and(Int) | things(Int, Int)
 
+pub fn Pair.has(self, thing: Int) -> Bool {
+  match self {
+    :arm_and(index) => index == thing
+    :things(first, second) => first == thing or second == thing
+  }
+}
+
 // `touch` is as `body` feels it. The key names the same contact from one step to the next.
 pub data Contact { key: Int, body: Body, other: Body, gap: F64, touch: Touch }
 

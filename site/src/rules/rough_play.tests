@@ -1,6 +1,6 @@
 // Plays with the whole room as roughly as a person can, and measures it after every step.
 import random
-import ./contacts { Body, Contact }
+import ./contacts { Body, Contact, Pair }
 import ./demos { Demo }
 import ./notation
 import ./patterns { Pattern }
@@ -92,7 +92,15 @@ fn overlapping(gaps: [Gap]) -> List<(Body, Body)> {
   gaps.filter(it => it.width < 0.0 and it.other is :thing(_)).map(sides)
 }
 
-// What a thing was put back into may overlap it until they come clear, and mustn't push it.
+fn sides_of(pair: Pair) -> (Body, Body) {
+  match pair {
+    :arm_and(index) => (:link(0), :thing(index))
+    :things(first, second) => (:thing(first), :thing(second))
+  }
+}
+
+// What a thing was put back into may overlap it until they come clear, and mustn't push it. The
+// room has to report just those pairs as passing.
 fn expect_sound_play(bouts: [Bout], start: World = World()) {
   var scene = copy start
   var earlier_gaps = ruler.gaps_under(3.1, scene.arm, scene.things, bells: scene.bells)
@@ -109,6 +117,8 @@ fn expect_sound_play(bouts: [Bout], start: World = World()) {
     for _ in 0..bout.steps {
       before = copy scene
       passing.retain(it => overlapping(earlier_gaps).has(it))
+      reported = scene.passing_pairs().map(sides_of)
+      expect reported.all(it => passing.has(it)) and passing.all(it => reported.has(it))
       scene.step(bout.setup, bout.controls)
       gaps = ruler.gaps_under(3.1, scene.arm, scene.things, bells: scene.bells)
       for gap in gaps { expect gap.width > -6.0 or passing.has(sides(gap)) }

@@ -104,6 +104,18 @@ pub fn World.put_back(edit self, kind: Kind) {
   }
 }
 
+fn overlaps(pair: Pair, found: [Contact]) -> Bool {
+  found.any(it => it.pair() == pair and it.gap < 0.0)
+}
+
+// The pairs that are passing through each other now. One that has just come clear is left out,
+// though the room only forgets it in its next step.
+pub fn World.passing_pairs(self) -> List<Pair> {
+  if @passing.is_empty() { return [] }
+  found = contacts.find(@arm, @things)
+  @passing.filter(pair => overlaps(pair, found))
+}
+
 // Whatever touches the soap, it never rubs with more than a twentieth of its pressure.
 pub proof fn nothing_grips_the_soap(scene: World) {
   spec soap = contacts.Body.thing(Int(Kind.soap))
@@ -165,7 +177,7 @@ pub fn World.step(edit self, rig: Rig, controls: Controls) {
   @arm.rein_in()
 
   var found = contacts.find(@arm, @things, bells: @bells)
-  @passing.retain(pair => found.any(it => it.pair() == pair and it.gap < 0.0))
+  @passing.retain(pair => overlaps(pair, found))
   for pair in @passing { found.retain(it => it.pair() != pair) }
   solver.solve(edit @arm, @things, edit found, @solved)
   @contacts = found.filter(contact => not contact.is_early())
