@@ -23,3 +23,20 @@ li { display: grid; grid-template-columns: 15px 28px 1fr; align-items: center; g
 .gauge { width: 100%; height: 10px; border-radius: 3px; fill: #2c6e61; background: linear-gradient(#a8894f 0 0) center / 1px 100% no-repeat #e6d7b0 }
 .touching { background: #ffc98a }
 .touching .gauge { fill: #b4470b }
+
+/* The tooltips widget moves a tip to wherever it fits, which here is over springs and guides. So these have fixed places: a spring's over its number, and a cord's above its heading. */
+li, .lane { position: relative }
+.tip { display: none; position: absolute; padding: 0.2rem 0.4rem; border-radius: 6px; background: var(--ink); color: #fffdf6; font-size: 0.8rem; line-height: 1.2; white-space: nowrap; pointer-events: none }
+li .tip { right: calc(100% - 16px) }
+.lane .tip { right: 0; bottom: 100% }
+:focus-visible + .tip { display: block }
+
+/* Where there are only fingers, a tap would leave the tip showing. */
+@media (any-hover: hover), not (pointer: coarse) {
+  :hover + .tip { display: block }
+}
+
+/* The board may reach nearly to the window's edge. */
+@media (max-width: 58rem) {
+  li .tip { padding-inline: 1px; font-size: 0.68rem }
+}

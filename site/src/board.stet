@@ -40,15 +40,16 @@ pub view Board() {
         </ol>
       </div>
       for cord in Cord.all {
-        <div class="cord-{cord.name}">
+        <div class="lane cord-{cord.name}">
           <button
             class="plain heading flip"
             aria-label="Flip the {cord.name} cord"
-            data-tip="Swap left and right"
+            aria-describedby="flip-tip-{cord.name}"
             on.click={workshop.flip(cord)}
           >
             {cord.label}<Icon name={icons.arrow_left_right}/>
           </button>
+          <span id="flip-tip-{cord.name}" class="tip" role="tooltip">"Swap left and right"</span>
           <Lacing cord={cord} path={play.shown_rig.route(cord)}/>
         </div>
       }
@@ -79,11 +80,11 @@ view JointRow(index: JointIndex, spring: Spring, angle: F64, is_touching: Bool) 
       class="plain spring"
       data-spring={spring.name}
       aria-label="Spring {index + 1}: {spring.name}"
-      data-tip="This spring is {spring.name}"
       on.click={workshop.swap_spring(index)}
     >
       <svg viewBox="0 0 24 16" aria-hidden="true"><path d={spring_drawing(spring)}/></svg>
     </button>
+    <span class="tip" role="tooltip">{spring.name}</span>
     <svg class="gauge" viewBox="-1 0 2 1" preserveAspectRatio="none" aria-hidden="true">
       <rect width="1" height="1" transform="scale({@share.to_fixed(2)} 1)"/>
     </svg>
