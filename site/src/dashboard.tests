@@ -196,3 +196,25 @@ test "a demonstration shows its own handles slipping, and not the person's" {
   tab.click("Stop")
   expect_to_show(tab, [true, false, false])
 }
+
+test "the smallest pull shows as 1, and Home or Left on its slider slackens the cord" {
+  set_time_limit(120s)
+
+  red = "Pull the red cord"
+  tab = open_room()
+  pull_and_wait(tab, [("gold", 100)])
+  tab.press("a")
+  expect tab.value(red) == "1"
+  tab.press_in(red, "home")
+  wait(2s)
+  expect tab.value(red) == "0" and readings(tab)[0] == "slack"
+
+  tab.click("Tidy up")
+  handle = place_of(tab, ".cord-red .handle")
+  two_pixels = 2.0 * 1200.0 / tab.bounding_box(css("#room")).width
+  helpers.drag_in(tab, "#room", handle, handle + point(0, two_pixels))
+  expect tab.value(red) == "1"
+  tab.press_in(red, "left")
+  wait(2s)
+  expect readings(tab)[0] == "slack" and tab.is_disabled("Let go")
+}
