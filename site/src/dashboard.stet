@@ -4,7 +4,7 @@ import widgets/menus
 import ./editor
 import ./keyboard
 import ./play
-import ./rules/cords { Tension, max_tension }
+import ./rules/cords { Tension, max_tension, percent_of }
 import ./rules/rig { Cord }
 import ./rules/things { Kind }
 
@@ -49,7 +49,7 @@ fn describe(tension: Tension, is_slipping: Bool) -> Text {
 }
 
 view CordSlider(cord: Cord) {
-  live percent: Int = play.shown_pulls[Int(cord)] / 10
+  live percent = percent_of(play.shown_pulls[Int(cord)])
   live keys = keyboard.keys_of(cord)
 
   <div class="slider cord-{cord.name}">

@@ -1,5 +1,6 @@
 // The five puzzles that come with the page, easiest first, and a way to solve each.
 import ./attempt { Attempt }
+import ./cords { percent_of }
 import ./joint { step_seconds }
 import ./notation
 import ./patterns { Pattern }
@@ -60,7 +61,7 @@ pub fn Walkthrough.is_over(self) -> Bool { @seconds_in >= playing_seconds }
 
 pub fn Walkthrough.caption(self) -> Text {
   pulled = Cord.all.filter(cord => @pulls[Int(cord)] > 0)
-  steps = pulled.map(cord => "{cord.name} to {@pulls[Int(cord)] / 10}")
+  steps = pulled.map(cord => "{cord.name} to {percent_of(@pulls[Int(cord)])}")
   "Thread it as the board shows, pull {steps.join(" and ")}, and hold it there."
 }
 

@@ -21,6 +21,15 @@ pub type Pull = Int where 0 <= it <= full_pull
 pub type Tension = Int where 0 <= it <= max_tension
 pub type Bends = [i32; joint_count]
 
+// The number that a slider shows for a pull.
+pub fn percent_of(pull: Pull) -> Int {
+  // A slider that's at an end can't be moved toward it, so its handle has to be there already.
+  claim (result == 0) == (pull == 0) and (result == 100) == (pull == full_pull)
+  claim (result * 10 - pull).abs() < 10
+
+  pull / 10
+}
+
 pub fn drawn_in(route: Route, pull: Pull) -> Int {
   claim result * full_pull
     == pull * full_bend * range_list(0, joint_count).count(joint => route.turn_at(joint) != 0)
@@ -70,6 +79,12 @@ pub fn is_slipping(route: Route, pull: Pull, bends: Bends) -> Bool {
   claim if result { tension(route, pull, bends) > 0 }
 
   pull > 0 and full_tension(route, pull, bends) > slipping_tension(pull)
+}
+
+pub proof fn cord_at_zero_is_slack(route: Route, pull: Pull, bends: Bends) {
+  require percent_of(pull) == 0
+
+  claim tension(route, pull, bends) == 0 and not is_slipping(route, pull, bends)
 }
 
 // The twist that one cord gives one joint.
