@@ -27,7 +27,7 @@ pub fn percent_of(pull: Pull) -> Int {
   claim (result == 0) == (pull == 0) and (result == 100) == (pull == full_pull)
   claim (result * 10 - pull).abs() < 10
 
-  pull / 10
+  if pull == 0 { 0 } else { max(pull / 10, 1) }
 }
 
 pub fn drawn_in(route: Route, pull: Pull) -> Int {
