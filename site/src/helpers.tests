@@ -122,6 +122,12 @@ pub fn edit_own_puzzle(tab: BrowserTab) {
   tab.click("Edit")
 }
 
+pub fn open_editor() -> BrowserTab {
+  tab = open_room()
+  edit_own_puzzle(tab)
+  tab
+}
+
 pub fn expect_in_sight(tab: BrowserTab, selector: Str, count: Int, width: Int, height: Int) {
   boxes = tab.bounding_boxes(css(selector))
   expect boxes.size == count

@@ -3,7 +3,7 @@ import math { tau }
 import random
 import test_tabs { BrowserTab, becomes_true, css, wait }
 import ./helpers {
-  all_saved, bells_of, edit_own_puzzle, is_solved, open_puzzle, open_room, place_of,
+  all_saved, bells_of, edit_own_puzzle, is_solved, open_editor, open_puzzle, open_room, place_of,
 }
 import ./rules/plane { Point, point }
 
@@ -94,8 +94,6 @@ test "a double tap on Edit changes nothing, wherever on it the finger lands" {
   }
 }
 
-fn heading(dice_roll: F64) -> Point { plane.rotated(point(1, 0), dice_roll * tau) }
-
 test "however a press wanders within 8 pixels it only chooses, and just past them it drags" {
   set_time_limit(120s)
 
@@ -111,7 +109,12 @@ test "however a press wanders within 8 pixels it only chooses, and just past the
   for pointer in Pointer.all {
     for (at, piece) in grips {
       reaches = [8.0 * dice.float(), 7.9, 7.9, 8.0 * dice.float()]
-      press_and_slide(tab, pointer, at, reaches.map(it => heading(dice.float()) * it))
+      press_and_slide(
+        tab,
+        pointer,
+        at,
+        reaches.map(it => plane.rotated(point(it, 0), dice.float() * tau)),
+      )
       expect place_of(tab, ".piece.chosen") == piece and all_saved(tab) == solved
     }
   }
@@ -145,10 +148,4 @@ test "on any screen, nothing that edits the puzzle appears where Edit just was" 
     button = boxes_at(tab, screen, ".instructions .primary")[0]
     expect editing[i].size == 3 and not editing[i].any(it => it.overlaps(button))
   }
-}
-
-fn open_editor() -> BrowserTab {
-  tab = open_room()
-  edit_own_puzzle(tab)
-  tab
 }
