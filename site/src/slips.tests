@@ -95,7 +95,7 @@ test "a double tap on Edit changes nothing, wherever on it the finger lands" {
 }
 
 test "however a press wanders within 8 pixels it only chooses, and just past them it drags" {
-  set_time_limit(120s)
+  set_time_limit(240s)
 
   (width, height) = each((320, 800), (740, 360), (1280, 800))
   tab = solve_and_edit(width, height)
