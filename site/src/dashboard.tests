@@ -1,6 +1,6 @@
 import random
 import test_tabs { BrowserTab, css, wait }
-import ./helpers { arm_points, handle_heights, open_room, place_of }
+import ./helpers { arm_points, handle_heights, open_room, place_of, thing_at }
 import ./rules/demos { Demo }
 import ./rules/notation
 import ./rules/patterns
@@ -43,10 +43,10 @@ test "Tidy up puts back what was knocked over" {
   tab.key_down("right")
   wait(3s)
   tab.key_up("right")
-  expect place_of(tab, "[data-kind=hat]").y > 450.0
+  expect thing_at(tab, "hat").y > 450.0
   tab.click("Tidy up")
   wait(1s)
-  expect place_of(tab, "[data-kind=hat]") == point(561, 360)
+  expect thing_at(tab, "hat") == point(561, 360)
   expect place_of(tab, ".carriage") == point(370, 200)
 }
 

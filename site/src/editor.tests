@@ -1,14 +1,12 @@
 import test_tabs { BrowserTab, css, wait }
 import ./helpers {
-  all_saved, arm_points, bells_of, drag_in, edit_own_puzzle, handle_heights, open_editor, open_room,
-  place_of, press_at, ringing,
+  all_saved, arm_points, bells_of, drag_in, edit_own_puzzle, first_bell, handle_heights,
+  open_editor, open_room, place_of, press_at, ringing,
 }
 
 import ./rules/plane { point }
 
 with test_tabs
-
-const first_bell = point(420, 250)
 
 fn expect_reason(tab: BrowserTab, words: Str) {
   expect tab.count(css(".toast")) == 1 and tab.has_text(css(".toast"), words)

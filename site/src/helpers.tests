@@ -1,5 +1,5 @@
 // Ways for page tests to work the room and to read its drawing back.
-import test_tabs { BrowserTab, css, open_tab, wait }
+import test_tabs { BoundingBox, BrowserTab, becomes_true, css, open_tab, wait }
 import ./rules/plane { Point, point }
 
 // Twenty frames a second is the fewest at which the room keeps real time.
@@ -33,7 +33,11 @@ pub fn place_of(tab: BrowserTab, selector: Str) -> Point {
   point(x, y)
 }
 
-pub fn degrees_of(tab: BrowserTab, selector: Str) -> F64 { numbers(tab, selector, "transform")[2] }
+pub fn thing_at(tab: BrowserTab, name: Str) -> Point { place_of(tab, "[data-kind={name}]") }
+
+pub fn degrees_of(tab: BrowserTab, name: Str) -> F64 {
+  numbers(tab, "[data-kind={name}]", "transform")[2]
+}
 
 pub fn points_of(tab: BrowserTab, selector: Str) -> List<Point> {
   all = numbers(tab, selector, "points")
@@ -59,7 +63,12 @@ pub fn routes_of(tab: BrowserTab) -> Text {
   ["red", "gold", "blue"].map(cord => laced(tab, cord)).join("-")
 }
 
-pub fn choose(tab: BrowserTab, pattern: Str) {
+// The routes, and the first spring, which is the only one that the random tests change.
+pub fn board_of(tab: BrowserTab) -> Text {
+  "{routes_of(tab)} {tab.name_of(css("li:first-child .spring"))}"
+}
+
+pub fn choose_pattern(tab: BrowserTab, pattern: Str) {
   tab.click("Patterns")
   tab.click(pattern)
 }
@@ -70,10 +79,14 @@ pub fn move_arm(tab: BrowserTab, x: F64, y: F64, time: Duration) {
   wait(time)
 }
 
-pub fn lift_lamp(tab: BrowserTab) {
-  move_arm(tab, 290, 305, 2s)
+pub fn grip_lamp(tab: BrowserTab, time_to_reach: Duration = 2s) {
+  move_arm(tab, 290, 305, time_to_reach)
   tab.type("Pull the gold cord", "90")
   wait(2s)
+}
+
+pub fn lift_lamp(tab: BrowserTab) {
+  grip_lamp(tab)
   move_arm(tab, 290, 100, 3s)
 }
 
@@ -107,6 +120,12 @@ pub fn ringing(tab: BrowserTab) -> List<Bool> {
 }
 
 pub fn is_solved(tab: BrowserTab) -> Bool { tab.attribute(css("progress"), "value") == "100" }
+
+pub fn solve_with(tab: BrowserTab, cord: Str, percent: Int) {
+  tab.type("Pull the {cord} cord", "{percent}")
+  expect becomes_true(4s, () => is_solved(tab))
+}
+
 pub fn tallies(tab: BrowserTab) -> List<Text> { tab.texts(css(".rooms small")) }
 
 pub const nothing_earned: List<Text> = ["0 of 6 done", "0 of 5 solved"]
@@ -117,6 +136,10 @@ pub fn all_saved(tab: BrowserTab) -> List<(Text, Text?)> {
 
 pub fn press_at(tab: BrowserTab, x: F64, y: F64) { drag_in(tab, "#room", point(x, y), point(x, y)) }
 
+// A person's own puzzle begins with these.
+pub const first_bell = point(420, 250)
+pub const first_carriage = point(370, 70)
+
 pub fn edit_own_puzzle(tab: BrowserTab) {
   open_puzzle(tab, "Your own")
   tab.click("Edit")
@@ -126,6 +149,16 @@ pub fn open_editor() -> BrowserTab {
   tab = open_room()
   edit_own_puzzle(tab)
   tab
+}
+
+// Where the matches are in a window of this width and height, which the page has to fit.
+pub fn layout_at(tab: BrowserTab, screen: (Int, Int), selector: Str) -> List<BoundingBox> {
+  tab.resize(screen.0, screen.1)
+  for part in ["html", ".instructions", ".buttons"] {
+    expect not tab.overflows_horizontally(css(part))
+  }
+
+  tab.bounding_boxes(css(selector))
 }
 
 pub fn expect_in_sight(tab: BrowserTab, selector: Str, count: Int, width: Int, height: Int) {

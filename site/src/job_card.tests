@@ -1,4 +1,4 @@
-import test_tabs { css, wait }
+import test_tabs { css }
 import ./helpers { lift_lamp, open_room, place_of, move_arm }
 import ./rules/plane { point }
 
@@ -50,7 +50,7 @@ test "the last job ends the list" {
 
 test "a hint names the pattern that it assumes, and offers it as a change that Undo reverses" {
   tab = open_room()
-  helpers.choose(tab, "Serpent")
+  helpers.choose_pattern(tab, "Serpent")
   tab.click("The lamp")
   expect tab.has_text(css(".instructions"), "This assumes the Standard pattern.")
   tab.click("Use Standard")

@@ -1,7 +1,7 @@
 // A link either opens the sender's threading, or says that it couldn't.
 import random
-import test_tabs { BrowserTab, css, open_tab, wait }
-import ./helpers { all_saved, choose, open_room, routes_of }
+import test_tabs { css, open_tab, wait }
+import ./helpers { all_saved, choose_pattern, open_room, routes_of }
 import ./rules/patterns { Pattern }
 
 with test_tabs
@@ -12,13 +12,13 @@ test "a damaged link shows your own threading, and says so until that changes" {
   set_time_limit(120s)
 
   tab = open_tab("/")
-  for pattern in ["Serpent", "Swan neck"] { choose(tab, pattern) }
+  for pattern in ["Serpent", "Swan neck"] { choose_pattern(tab, pattern) }
   tab.click("Undo")
   tab.visit("/?rig=rrrr-llxl-mm")
   tab.set_frame_rate(1)
   expect routes_of(tab) == Pattern.serpent.notes and tab.is_visible(notice)
   wait(1m)
-  choose(tab, "Serpent")
+  choose_pattern(tab, "Serpent")
   expect tab.is_visible(notice)
   (button, pattern) = each(("Undo", Pattern.standard), ("Redo", Pattern.swan_neck))
   tab.click(button)
@@ -64,7 +64,7 @@ test "the notice is in view on any screen, even one that's scrolled, until it's 
 test "a change in another tab ends the notice, and undoing that doesn't bring it back" {
   (visitor, own) = (open_tab("/?rig=rrrr-ll"), open_tab("/"))
   expect visitor.is_visible(notice) and not own.is_visible(notice)
-  choose(own, "Serpent")
+  choose_pattern(own, "Serpent")
   expect routes_of(visitor) == Pattern.serpent.notes and not visitor.is_visible(notice)
   own.click("Undo")
   expect routes_of(visitor) == Pattern.standard.notes and not visitor.is_visible(notice)
@@ -97,7 +97,7 @@ test "however a link is garbled, it opens what it spells or gives the notice, an
 
   pattern = each(Pattern.swan_neck, Pattern.rusty)
   tab = open_tab("/")
-  for name in ["Serpent", "Three elbows"] { choose(tab, name) }
+  for name in ["Serpent", "Three elbows"] { choose_pattern(tab, name) }
   tab.click("Undo")
   saved = all_saved(tab)
   for seed in 0..12 {

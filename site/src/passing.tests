@@ -2,8 +2,8 @@
 import random
 import test_tabs { BrowserTab, css, wait }
 import ./helpers {
-  arm_points, degrees_of, drag_in, expect_in_sight, move_arm, open_room, place_of, put_back,
-  topple_lamp,
+  arm_points, degrees_of, drag_in, expect_in_sight, layout_at, move_arm, open_room, place_of,
+  put_back, thing_at, topple_lamp,
 }
 import ./rules/arm { link_radius }
 import ./rules/plane { Capsule, point, rotated }
@@ -32,7 +32,7 @@ fn lift_cup(tab: BrowserTab, height: F64) {
 }
 
 fn is_cup_home(tab: BrowserTab) -> Bool {
-  (place_of(tab, "[data-kind=teacup]") - point(820, 522)).length() < 0.5
+  (thing_at(tab, "teacup") - point(820, 522)).length() < 0.5
 }
 
 test "a cup that's put back into the hand is see-through and named, until the hand is clear" {
@@ -78,21 +78,17 @@ test "soap in the lampshade makes both see-through, until the moment that the la
   expect see_through(tab).is_empty() and words(tab) == ""
 }
 
-fn layout_at(tab: BrowserTab, screen: (Int, Int)) -> List<test_tabs.BoundingBox> {
-  tab.resize(screen.0, screen.1)
-  tab.bounding_boxes(css(".stage, #room, .slider input"))
-}
-
 test "the words are within the room on any screen, move nothing, and let a drag through" {
   set_time_limit(120s)
 
   screens = [(320, 568), (390, 800), (740, 360), (568, 320), (820, 1100), (1280, 800)]
+  parts = ".stage, #room, .slider input"
   tab = open_room()
   lift_cup(tab, 275)
-  silent = screens.map(it => layout_at(tab, it))
+  silent = screens.map(it => layout_at(tab, it, parts))
   put_back(tab, "teacup")
   for i, screen in screens {
-    expect layout_at(tab, screen) == silent[i]
+    expect layout_at(tab, screen, parts) == silent[i]
     expect_in_sight(tab, ".passage", 1, screen.0, screen.1)
     box = tab.bounding_box(css(".passage"))
     for frame in silent[i][..2] {
@@ -107,13 +103,12 @@ test "the words are within the room on any screen, move nothing, and let a drag 
   drag_in(tab, "#room", on_words, on_words - point(0, 125))
   wait(2s)
   expect place_of(tab, ".carriage").y.is_near(150.0, 1.0) and words(tab) == ""
-  expect screens.map(it => layout_at(tab, it)) == silent
+  expect screens.map(it => layout_at(tab, it, parts)) == silent
 }
 
 // A thing's solid shape, where the page has drawn it.
 fn drawn(tab: BrowserTab, kind: Kind) -> List<Capsule> {
-  thing = "[data-kind={kind.name}]"
-  (center, angle) = (place_of(tab, thing), degrees_of(tab, thing).to_radians())
+  (center, angle) = (thing_at(tab, kind.name), degrees_of(tab, kind.name).to_radians())
   kind.outline().map(it => Capsule {
     from: center + rotated(it.from, angle),
     to: center + rotated(it.to, angle),
@@ -165,9 +160,7 @@ test "in random play, nothing that looks solid is passed through, and nothing cl
     move_arm(tab, F64(80 + dice.below(400)), F64(220 + dice.below(85)), 1500ms)
     if expect_honest_drawing(tab) { sightings += 1 }
     for kind in Kind.all {
-      if (place_of(tab, "[data-kind={kind.name}]") - room.home_of(kind)).length() < 11.0 {
-        continue
-      }
+      if (thing_at(tab, kind.name) - room.home_of(kind)).length() < 11.0 { continue }
 
       put_back(tab, kind.name)
       if expect_honest_drawing(tab) { sightings += 1 }

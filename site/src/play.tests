@@ -1,5 +1,5 @@
 import test_tabs { becomes_true, css, wait }
-import ./helpers { handle_heights, laced, open_room, place_of, move_arm }
+import ./helpers { grip_lamp, handle_heights, laced, move_arm, open_room, place_of, thing_at }
 import ./rules/plane { point }
 
 with test_tabs
@@ -16,14 +16,13 @@ test "Show me does the job, earns no tick, and gives the room back as it was" {
   expect laced(tab, "red") == "rrrrrrrr"
     and tab.has_text(css(".instructions"), "Swan neck pattern: Make a swan's neck")
   expect becomes_true(10s, () => tab.attribute(css("progress"), "value") == "100")
-  expect place_of(tab, "[data-kind=hat]").y < 230.0
+  expect thing_at(tab, "hat").y < 230.0
   expect tab.value("Pull the gold cord") == "85"
   expect tab.attribute(css("section.board"), "inert") is not none
 
   expect becomes_true(5s, () => tab.is_visible("Show me"))
   expect tab.is_visible("0 of 6 done") and tab.attribute(css("progress"), "value") == "0"
-  expect place_of(tab, ".carriage") == point(350, 100)
-    and place_of(tab, "[data-kind=hat]") == point(561, 360)
+  expect place_of(tab, ".carriage") == point(350, 100) and thing_at(tab, "hat") == point(561, 360)
   expect laced(tab, "red").size == 20 and laced(tab, "blue") == "rrrrrrrrrr"
 }
 
@@ -74,20 +73,18 @@ test "Let go during Show me leaves the lamp in the air, and a second Let go drop
   set_time_limit(120s)
 
   tab = open_room()
-  move_arm(tab, 290, 305, 2s)
-  tab.type("Pull the gold cord", "90")
-  wait(2s)
+  grip_lamp(tab)
   move_arm(tab, 290, 240, 3s)
   tab.click("Show me")
   wait(1s)
   tab.click("Let go")
   expect tab.is_visible("Show me")
   wait(3s)
-  expect tab.value("Pull the gold cord") == "90" and place_of(tab, "[data-kind=lamp]").y < 480.0
+  expect tab.value("Pull the gold cord") == "90" and thing_at(tab, "lamp").y < 480.0
 
   tab.click("Let go")
   wait(3s)
-  expect tab.value("Pull the gold cord") == "0" and place_of(tab, "[data-kind=lamp]").y > 510.0
+  expect tab.value("Pull the gold cord") == "0" and thing_at(tab, "lamp").y > 510.0
 }
 
 test "Let go during a puzzle's Show me leaves the person's handles as they were" {

@@ -1,18 +1,17 @@
 import test_tabs { BrowserTab, becomes_true, css, wait }
 import ./helpers {
-  all_saved, degrees_of, drag_in, expect_in_sight, is_solved, move_arm, open_room, place_of,
-  put_back, ringing, tallies, topple_lamp,
+  all_saved, degrees_of, drag_in, expect_in_sight, grip_lamp, is_solved, layout_at, move_arm,
+  open_room, place_of, put_back, ringing, tallies, thing_at, topple_lamp,
 }
-import ./rules/plane { Point, point }
+import ./rules/plane { point }
 
 with test_tabs
 
-fn thing_at(tab: BrowserTab, name: Str) -> Point { place_of(tab, "[data-kind={name}]") }
 fn is_on_floor(tab: BrowserTab, name: Str) -> Bool { thing_at(tab, name).y > 620.0 }
 
 fn expect_upright_at(tab: BrowserTab, name: Str, x: F64, y: F64) {
   expect (thing_at(tab, name) - point(x, y)).length() < 0.5
-  expect degrees_of(tab, "[data-kind={name}]").abs() < 0.5
+  expect degrees_of(tab, name).abs() < 0.5
 }
 
 // The things that can be put back, as the menu has them.
@@ -54,9 +53,7 @@ test "putting back the hat leaves the lamp in the arm's grip" {
   tab = open_room()
   knock_hat_off(tab)
   move_arm(tab, 290, 70, 5s)
-  move_arm(tab, 290, 305, 3s)
-  tab.type("Pull the gold cord", "90")
-  wait(2s)
+  grip_lamp(tab, time_to_reach: 3s)
   move_arm(tab, 290, 250, 5s)  // The lamp swings for some seconds.
   expect offered(tab) == ["lamp", "hat"]
   held_at = thing_at(tab, "lamp")
@@ -72,9 +69,7 @@ test "a lamp is put back from the arm's grip, and its job stays done" {
 
   tab = open_room()
   tab.click("The lamp")
-  move_arm(tab, 290, 305, 2s)
-  tab.type("Pull the gold cord", "90")
-  wait(2s)
+  grip_lamp(tab)
 
   // The carriage sags a unit under the lamp, so these drags don't start from where it's drawn.
   drag_in(tab, "#room", point(290, 305), point(290, 100))
@@ -197,21 +192,15 @@ fn upset_three_things(tab: BrowserTab) {
   expect offered(tab) == ["lamp", "soap", "hat"]
 }
 
-fn layout_at(tab: BrowserTab, width: Int, height: Int) -> List<test_tabs.BoundingBox> {
-  tab.resize(width, height)
-  expect not tab.overflows_horizontally(css("html"))
-  expect not tab.overflows_horizontally(css(".buttons"))
-  tab.bounding_boxes(css("#room, .slider input, .buttons button, section.board"))
-}
-
 test "nothing shifts as things go out of place, and all that fitted still fits" {
   set_time_limit(120s)
 
   tab = open_room()
   screens = [(390, 800), (820, 1100), (740, 360), (320, 640), (384, 800), (568, 320), (1280, 800)]
-  tidy = screens.map(((width, height)) => layout_at(tab, width, height))
+  parts = "#room, .slider input, .buttons button, section.board"
+  tidy = screens.map(it => layout_at(tab, it, parts))
   upset_three_things(tab)
-  expect screens.map(((width, height)) => layout_at(tab, width, height)) == tidy
+  expect screens.map(it => layout_at(tab, it, parts)) == tidy
 
   tab.resize(820, 1100)
   expect_in_sight(tab, "#room, .board li, .buttons button", 1 + 20 + 3, 820, 1100)

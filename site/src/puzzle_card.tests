@@ -1,7 +1,8 @@
 import test_tabs { becomes_true, css, wait }
 import ./helpers {
-  all_saved, arm_points, bells_of, choose, handle_heights, is_solved, move_arm, nothing_earned,
-  open_puzzle, open_room, place_of, ringing, routes_of, tallies,
+  all_saved, arm_points, bells_of, choose_pattern, grip_lamp, handle_heights, is_solved, move_arm,
+  nothing_earned, open_puzzle, open_room, place_of, ringing, routes_of, solve_with, tallies,
+  thing_at,
 }
 import ./rules/challenges { Walkthrough }
 import ./rules/notation
@@ -19,8 +20,7 @@ test "Standard solves the first puzzle, whose tick counts once, in every tab and
   expect bells_of(tab) == [point(330, 350)] and ringing(tab) == [false]
   expect tab.has_text(css(".instructions"), Challenge.ding.hint) and tab.count(css(".goal")) == 0
   for _ in 0..2 {
-    tab.type("Pull the gold cord", "40")
-    expect becomes_true(4s, () => is_solved(tab))
+    solve_with(tab, "gold", 40)
     expect ringing(tab) == [true] and tab.texts(css(".count")) == ["1 of 1 ringing."]
     expect tab.texts(css(".speech")) == ["“Ah, company at last. I shan't get up.”"]
 
@@ -42,7 +42,7 @@ test "Show me solves each puzzle on its own threading, and leaves everything as 
   challenge = each(Challenge.all)
   carriage = challenge.puzzle().layout.carriage.point()
   tab = open_room()
-  for pattern in ["Three elbows", "Swan neck"] { choose(tab, pattern) }
+  for pattern in ["Three elbows", "Swan neck"] { choose_pattern(tab, pattern) }
   tab.click("Undo")
   saved = all_saved(tab)
   open_puzzle(tab, challenge.title)
@@ -76,16 +76,14 @@ test "the jobs' room waits with the lamp in the air while a puzzle is played" {
   set_time_limit(120s)
 
   tab = open_room()
-  move_arm(tab, 290, 305, 2s)
-  tab.type("Pull the gold cord", "90")
-  wait(2s)
+  grip_lamp(tab)
   move_arm(tab, 290, 257, 4s)
-  lamp = place_of(tab, "[data-kind=lamp]")
+  lamp = thing_at(tab, "lamp")
   expect 430.0 < lamp.y < 475.0
 
   tab.click("Puzzles")
   wait(1s)
-  expect (place_of(tab, "[data-kind=lamp]") - point(230, 518)).length() < 0.2
+  expect (thing_at(tab, "lamp") - point(230, 518)).length() < 0.2
   expect tab.texts(css(".tension")) == ["slack", "slack", "slack"]
   tab.type("Pull the red cord", "30")
   tab.press_in(css(".stage"), "right")
@@ -94,11 +92,11 @@ test "the jobs' room waits with the lamp in the air while a puzzle is played" {
   tab.click("Slalom")
 
   tab.click("Jobs")
-  expect place_of(tab, "[data-kind=lamp]") == lamp and bells_of(tab).is_empty()
+  expect thing_at(tab, "lamp") == lamp and bells_of(tab).is_empty()
 
   // It was left swinging a little, and goes on doing so.
   wait(1s)
-  expect place_of(tab, "[data-kind=lamp]").y.is_near(lamp.y, 2.0)
+  expect thing_at(tab, "lamp").y.is_near(lamp.y, 2.0)
   expect tab.value("Pull the gold cord") == "90" and tab.value("Pull the red cord") == "0"
 }
 

@@ -1,8 +1,8 @@
 // A puzzle is shared only once it's solved, and its link opens exactly that or says that it can't.
-import test_tabs { BrowserTab, becomes_true, css, open_tab, wait }
+import test_tabs { BrowserTab, css, open_tab, wait }
 import ./helpers {
-  all_saved, bells_of, choose, edit_own_puzzle, is_solved, nothing_earned, open_puzzle, open_room,
-  place_of, press_at, ringing, routes_of, tallies,
+  all_saved, bells_of, choose_pattern, edit_own_puzzle, is_solved, nothing_earned, open_puzzle,
+  open_room, place_of, press_at, ringing, routes_of, solve_with, tallies,
 }
 import ./rules/patterns { Pattern }
 import ./rules/plane { point }
@@ -12,11 +12,6 @@ with test_tabs
 const link = "/?puzzle=2-370x070-420x250-320x380"
 const solution = "rrrrrrllllllllrrrrrr-m-m"
 const notice = "That puzzle link is damaged."
-
-fn solve_with_red(tab: BrowserTab) {
-  tab.type("Pull the red cord", "30")
-  expect becomes_true(4s, () => is_solved(tab))
-}
 
 // Threads red as `solution` does, from whatever it was. The other cords aren't pulled.
 fn thread_solution(tab: BrowserTab) {
@@ -43,7 +38,7 @@ test "a link can be copied only while the puzzle stands as it was solved, in any
   tab = open_room()
   open_puzzle(tab, "Your own")
   expect not can_share(tab)
-  solve_with_red(tab)
+  solve_with(tab, "red", 30)
   tab.reload()
   open_puzzle(tab, "Your own")
   expect can_share(tab)
@@ -63,7 +58,7 @@ test "a link can be copied only while the puzzle stands as it was solved, in any
   expect ringing(tab) == [true, false] and not is_solved(tab) and not can_share(tab)
   thread_solution(tab)
   tab.click("Tidy up")
-  solve_with_red(tab)
+  solve_with(tab, "red", 30)
   expect can_share(tab) and tallies(tab) == nothing_earned
   tab.click("Copy its link")
   expect (tab.copied() else "").ends_with(link)
@@ -73,7 +68,7 @@ test "a link opens its own bells on the visitor's threading, and leaves what's t
   set_time_limit(180s)
 
   tab = open_room()
-  choose(tab, "Serpent")
+  choose_pattern(tab, "Serpent")
   edit_own_puzzle(tab)
   for _ in 0..2 { tab.click("Add a bell") }
   (own_bells, saved) = (bells_of(tab), all_saved(tab))
@@ -85,7 +80,7 @@ test "a link opens its own bells on the visitor's threading, and leaves what's t
 
   thread_solution(tab)
   rethreaded = all_saved(tab)
-  solve_with_red(tab)
+  solve_with(tab, "red", 30)
   expect tallies(tab) == nothing_earned and all_saved(tab) == rethreaded
   tab.click("Your own")
   expect bells_of(tab) == own_bells and own_bells.size == 3
@@ -96,8 +91,7 @@ test "a link opens its own bells on the visitor's threading, and leaves what's t
 test "a link to the very same puzzle as the visitor's own, or as one of the five, earns nothing" {
   (address, cord) = each(("1-370x070-420x250", "red"), ("1-400x070-330x350", "gold"))
   tab = open_room(address: "/?puzzle={address}")
-  tab.type("Pull the {cord} cord", "40")
-  expect becomes_true(4s, () => is_solved(tab))
+  solve_with(tab, cord, 40)
   expect all_saved(tab).is_empty()
 }
 
@@ -123,7 +117,7 @@ test "the notice outlasts time, rethreading and other puzzles, until it's dismis
   tab = open_tab("/?puzzle=2-370x070&rig=ll-m-r")
   tab.set_frame_rate(1)
   wait(1m)
-  choose(tab, "Serpent")
+  choose_pattern(tab, "Serpent")
   tab.click("Puzzles")
   expect tab.is_visible(notice) and tab.count(css(".toast")) == 1
   tab.click("Dismiss")

@@ -2,7 +2,7 @@
 import json
 import random
 import test_tabs { BrowserTab, css, open_tab }
-import ./helpers { choose, drag_in, laced, open_room, routes_of }
+import ./helpers { board_of, choose_pattern, drag_in, laced, open_room, routes_of }
 import ./rules/patterns { Pattern }
 import ./rules/plane { point }
 
@@ -10,7 +10,7 @@ with test_tabs
 
 // It leaves Serpent on the board, and Swan neck waiting to be redone.
 fn undo_swan_neck(tab: BrowserTab) {
-  for pattern in ["Serpent", "Swan neck"] { choose(tab, pattern) }
+  for pattern in ["Serpent", "Swan neck"] { choose_pattern(tab, pattern) }
   tab.click("Undo")
 }
 
@@ -19,9 +19,9 @@ test "Undos are redone in order after a reload, with the guides below a knot, un
 
   tab = open_room()
   expect tab.is_disabled("Redo")
-  choose(tab, "Serpent")
+  choose_pattern(tab, "Serpent")
   drag_in(tab, "#lacing-red", point(12, 507), point(60, 65))
-  choose(tab, "Three elbows")
+  choose_pattern(tab, "Three elbows")
   for _ in 0..3 { tab.click("Undo") }
   expect routes_of(tab) == Pattern.standard.notes
 
@@ -36,7 +36,7 @@ test "Undos are redone in order after a reload, with the guides below a knot, un
 test "Redo is the same in every tab, and outlasts a click that changes nothing" {
   (first, second) = (open_tab("/"), open_tab("/"))
   undo_swan_neck(first)
-  choose(first, "Serpent")
+  choose_pattern(first, "Serpent")
   second.click("Redo")
   for tab in [first, second] {
     expect routes_of(tab) == Pattern.swan_neck.notes and tab.is_disabled("Redo")
@@ -100,11 +100,6 @@ test "a history that was saved before there was a Redo can be undone and redone"
   expect routes_of(tab) == Pattern.elbows.notes
   tab.click("Redo")
   expect routes_of(tab) == Pattern.serpent.notes
-}
-
-// The routes, and the one spring that the test below changes.
-fn board_of(tab: BrowserTab) -> Text {
-  "{routes_of(tab)} {tab.name_of(css("li:first-child .spring"))}"
 }
 
 // The model is one line of threadings, and a place in it that Undo and Redo move.

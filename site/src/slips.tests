@@ -1,16 +1,14 @@
 // A slip of the finger or the mouse mustn't change the person's own puzzle.
 import math { tau }
 import random
-import test_tabs { BrowserTab, becomes_true, css, wait }
+import test_tabs { BoundingBox, BrowserTab, css, wait }
 import ./helpers {
-  all_saved, bells_of, edit_own_puzzle, is_solved, open_editor, open_puzzle, open_room, place_of,
+  all_saved, bells_of, edit_own_puzzle, first_bell, first_carriage, layout_at, open_editor,
+  open_puzzle, open_room, place_of, solve_with,
 }
 import ./rules/plane { Point, point }
 
 with test_tabs
-
-const first_bell = point(420, 250)
-const first_carriage = point(370, 70)
 
 type Pointer = finger | mouse
 
@@ -18,8 +16,7 @@ fn solve_and_edit(width: Int, height: Int) -> BrowserTab {
   tab = open_room()
   tab.resize(width, height)
   open_puzzle(tab, "Your own")
-  tab.type("Pull the red cord", "30")
-  expect becomes_true(4s, () => is_solved(tab))
+  solve_with(tab, "red", 30)
   tab.click("Edit")
   tab
 }
@@ -128,12 +125,10 @@ test "however a press wanders within 8 pixels it only chooses, and just past the
   }
 }
 
-// Where the matches are on the page, however far that's scrolled.
-fn boxes_at(tab: BrowserTab, screen: (Int, Int), selector: Str) -> List<test_tabs.BoundingBox> {
-  tab.resize(screen.0, screen.1)
-  expect not tab.overflows_horizontally(css(".instructions"))
+// Moves boxes from the window's coordinates to the page's, however far that's scrolled.
+fn on_page(tab: BrowserTab, boxes: [BoundingBox]) -> List<BoundingBox> {
   top = tab.bounding_box(css("main")).y
-  tab.bounding_boxes(css(selector)).map(it => test_tabs.BoundingBox { ..it, y: it.y - top })
+  boxes.map(it => BoundingBox { ..it, y: it.y - top })
 }
 
 test "on any screen, nothing that edits the puzzle appears where Edit just was" {
@@ -142,10 +137,11 @@ test "on any screen, nothing that edits the puzzle appears where Edit just was" 
   upright = List.filled_by(26, i => (320 + 29 * i, 800))
   screens = upright + [(568, 320), (667, 375), (740, 360), (932, 430), (820, 1100), (1920, 1080)]
   tab = if each(false, true) { solve_and_edit(1280, 800) } else { open_editor() }
-  editing = screens.map(it => boxes_at(tab, it, ".stage, .instructions button:not(.primary)"))
+  editors = ".stage, .instructions button:not(.primary)"
+  editing = screens.map(it => on_page(tab, layout_at(tab, it, editors)))
   tab.click("Done")
   for i, screen in screens {
-    button = boxes_at(tab, screen, ".instructions .primary")[0]
+    button = on_page(tab, layout_at(tab, screen, ".instructions .primary"))[0]
     expect editing[i].size == 3 and not editing[i].any(it => it.overlaps(button))
   }
 }

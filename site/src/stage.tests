@@ -1,5 +1,5 @@
 import test_tabs { BrowserTab, css, wait }
-import ./helpers { arm_points, drag_in, handle_heights, open_room, place_of, points_of }
+import ./helpers { arm_points, drag_in, handle_heights, open_room, place_of, points_of, thing_at }
 
 with test_tabs
 
@@ -69,7 +69,7 @@ test "the arm can be made to lift the lamp" {
   wait(2s)
   drag_in(tab, "#room", point(290, 305), point(290, 100))
   wait(2s)
-  expect place_of(tab, "[data-kind=lamp]").y < 370.0
+  expect thing_at(tab, "lamp").y < 370.0
 }
 
 test "he asks for the chosen job, remarks on an accident, and then goes quiet" {
@@ -96,9 +96,9 @@ test "Forces shows the pushes on a hanging lamp, which carry all of its weight" 
   expect tab.count(css(".wedge")) >= 2
 
   // The lamp leans left in the hook, and the last push is the fingers', which points into it.
-  expect -80.0 < helpers.degrees_of(tab, "[data-kind=lamp]") < -15.0
+  expect -80.0 < helpers.degrees_of(tab, "lamp") < -15.0
   [start, end] = points_of(tab, ".push:last-of-type") else panic("a push has two ends")
-  expect (end - start).dot(place_of(tab, "[data-kind=lamp]") - start) > 0.0
+  expect (end - start).dot(thing_at(tab, "lamp") - start) > 0.0
   tab.click("Forces")
   expect tab.count(css(".wedge")) == 0
 }

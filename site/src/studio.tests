@@ -1,7 +1,7 @@
 import test_tabs { BrowserTab, becomes_true, css, open_blank_tab, wait }
 import ./helpers {
   arm_points, bells_of, drag_in, is_solved, nothing_earned, open_puzzle, open_room, place_of,
-  ringing, tallies,
+  ringing, solve_with, tallies,
 }
 import ./rules/plane { point }
 
@@ -30,8 +30,7 @@ test "your own puzzle begins with one bell, which red rings and blue doesn't" {
   tab.type("Pull the blue cord", "30")
   expect not becomes_true(10s, () => ringing(tab) == [true])
   tab.click("Tidy up")
-  tab.type("Pull the red cord", "30")
-  expect becomes_true(4s, () => is_solved(tab))
+  solve_with(tab, "red", 30)
   expect ringing(tab) == [true] and last_bend(tab).is_near(0.39, 0.015)
   expect tallies(tab) == nothing_earned
 }

@@ -1,15 +1,15 @@
-import test_tabs { css }
-import ./helpers { choose, laced, open_room }
+import test_tabs
+import ./helpers { choose_pattern, laced, open_room }
 
 with test_tabs
 
 test "a pattern rethreads all three cords, lasts through a reload and can be undone" {
   tab = open_room()
-  choose(tab, "Three elbows")
+  choose_pattern(tab, "Three elbows")
   tab.reload()
   expect [laced(tab, "red"), laced(tab, "gold"), laced(tab, "blue")]
     == ["rrrr", "mmmmmmmllll", "mmmmmmmmmmmmmrrrr"]
-  choose(tab, "A random tangle")
+  choose_pattern(tab, "A random tangle")
   expect laced(tab, "red").size > 12
   tab.click("Undo")
   expect laced(tab, "red") == "rrrr"
@@ -17,13 +17,13 @@ test "a pattern rethreads all three cords, lasts through a reload and can be und
 
 test "choosing the pattern that's already there leaves nothing to undo" {
   tab = open_room()
-  choose(tab, "Standard")
+  choose_pattern(tab, "Standard")
   expect tab.is_disabled("Undo")
 }
 
 test "a copied link opens the same threading and springs" {
   tab = open_room()
-  choose(tab, "Three elbows")
+  choose_pattern(tab, "Three elbows")
   tab.click("Spring 1: plain")
   tab.click("Copy a link")
   (_, query) = (tab.copied() else "").cut('?')

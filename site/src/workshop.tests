@@ -1,7 +1,7 @@
 // Nothing that a person threads should be lost.
 import random
 import test_tabs { BrowserTab, css, open_tab }
-import ./helpers { laced }
+import ./helpers { board_of, laced }
 import ./rules/rig { Cord }
 
 with test_tabs
@@ -103,12 +103,6 @@ fn make(tab: BrowserTab, change: Edit) {
 
 fn anchor_at(tab: BrowserTab, cord: Cord, end: Str) {
   for key in [end, "enter"] { tab.press_in("Route of the {cord.name} cord", key) }
-}
-
-// All that an Edit can change on the board.
-fn board_of(tab: BrowserTab) -> Text {
-  Cord.all.map(cord => laced(tab, cord.name)).join(" ")
-    + " {tab.name_of(css("li:first-child .spring"))}"
 }
 
 test "reloading makes no difference to what a person threads" {
