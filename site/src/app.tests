@@ -1,5 +1,5 @@
-import test_tabs { BrowserTab, css, open_tab }
-import ./helpers { expect_in_sight }
+import test_tabs { BoundingBox, BrowserTab, css, open_tab }
+import ./helpers { expect_in_sight, layout_at }
 import ./rules/plane { Capsule, Point, point }
 import ./rules/room
 import ./rules/things { Kind, Thing }
@@ -71,6 +71,43 @@ test "on a phone that's on its side, the whole room and the sliders are in sight
   // The room that stays beside the card mustn't go on to cover the board.
   tab.focus("Spring 1: plain")
   expect not tab.bounding_box(css(".stage")).overlaps(tab.bounding_box(css("section.board")))
+}
+
+fn is_below(box: BoundingBox, other: BoundingBox) -> Bool { box.y >= other.y + other.height }
+
+fn is_beside(box: BoundingBox, other: BoundingBox) -> Bool {
+  box.x >= other.x + other.width and not is_below(box, other) and not is_below(other, box)
+}
+
+test "only a phone cuts off the handles, and only a sideways phone has the sliders beside the room" {
+  (screen, shows_handles, is_sideways) = each(
+    ((768, 800), false, false),
+    ((769, 800), true, false),
+    ((543, 320), false, false),
+    ((544, 320), true, true),
+  )
+
+  tab = open_tab("/")
+  [stage, sliders] = layout_at(tab, screen, ".stage, .dashboard") else panic("a part is missing")
+  handles = tab.bounding_boxes(css(".handle"))
+  edge = stage.x + stage.width
+  expect handles.size == 3
+  expect handles.all(it => if shows_handles { it.x + it.width <= edge } else { it.x >= edge })
+  expect if is_sideways { is_beside(sliders, stage) } else { is_below(sliders, stage) }
+}
+
+test "the board is beside the sliders on a tall tablet, and beside the room on a wide screen" {
+  tab = open_tab("/")
+  board = css("section.board")
+  for screen in [(820, 1023), (928, 800)] {
+    sliders = layout_at(tab, screen, ".dashboard")[0]
+    expect is_below(tab.bounding_box(board), sliders)
+  }
+
+  for (screen, part) in [((820, 1024), ".dashboard"), ((929, 800), ".stage")] {
+    neighbor = layout_at(tab, screen, part)[0]
+    expect is_beside(tab.bounding_box(board), neighbor)
+  }
 }
 
 fn at_home(kind: Kind) -> List<Capsule> { Thing(kind, room.home_of(kind)).shape() }

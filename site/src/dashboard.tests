@@ -1,6 +1,6 @@
 import random
 import test_tabs { BrowserTab, css, wait }
-import ./helpers { arm_points, handle_heights, open_room, place_of, thing_at }
+import ./helpers { arm_points, handle_heights, open_room, place_of, readings, thing_at }
 import ./rules/demos { Demo }
 import ./rules/notation
 import ./rules/patterns
@@ -49,8 +49,6 @@ test "Tidy up puts back what was knocked over" {
   expect thing_at(tab, "hat") == point(561, 360)
   expect place_of(tab, ".carriage") == point(370, 200)
 }
-
-fn readings(tab: BrowserTab) -> List<Text> { tab.texts(css(".tension")) }
 
 // Whether each handle in the room is drawn as slipping.
 fn slip_marks(tab: BrowserTab) -> List<Bool> {

@@ -1,7 +1,7 @@
 import test_tabs { BrowserTab, css, wait }
 import ./helpers {
   all_saved, arm_points, bells_of, drag_in, edit_own_puzzle, first_bell, handle_heights,
-  open_editor, open_room, place_of, press_at, ringing,
+  open_editor, open_room, place_of, press_at, ringing, slider_values, solve_with,
 }
 
 import ./rules/plane { point }
@@ -122,6 +122,43 @@ test "a drag that follows the keyboard's move puts that down, and then goes on" 
   tab.press_in(css("#bell-0"), "shift+right")
   drag_in(tab, "#room", point(370, 70), point(350, 90))
   expect place_of(tab, ".carriage") == point(350, 90) and bells_of(tab) == [point(430, 250)]
+}
+
+test "keys do nothing while a bell is pressed, and a press adds a bell only on the bare wall" {
+  tab = open_editor()
+  tab.point_at(css("#room"), first_bell.x, first_bell.y)
+  tab.pointer_down()
+  for key in ["right", "delete"] { tab.press(key) }
+  tab.pointer_up()
+  expect bells_of(tab) == [first_bell] and tab.count(css(".toast")) == 0
+  expect all_saved(tab).is_empty()
+
+  // A new bell follows even a slide of under 8 pixels.
+  drag_in(tab, "#room", point(700, 150), point(705, 150))
+  expect bells_of(tab) == [first_bell, point(705, 150)]
+
+  press_at(tab, 1100, 300)
+  expect bells_of(tab).size == 2 and tab.count(css(".toast")) == 0
+  expect slider_values(tab) == ["0", "0", "0"]
+}
+
+test "a bell that the keys carry back is no edit, and Done puts down one that's still carried" {
+  set_time_limit(120s)
+
+  tab = open_room()
+  helpers.open_puzzle(tab, "Your own")
+  solve_with(tab, "red", 30)
+  tab.click("Edit")
+  press_at(tab, first_bell.x, first_bell.y)
+  for key in ["right", "left", "enter"] { tab.press(key) }
+  tab.click("Done")
+  expect bells_of(tab) == [first_bell] and tab.is_enabled("Copy its link")
+
+  tab.click("Edit")
+  press_at(tab, first_bell.x, first_bell.y)
+  tab.press("right")
+  tab.click("Done")
+  expect bells_of(tab) == [point(421, 250)] and tab.is_disabled("Copy its link")
 }
 
 test "while it's edited, the arm hangs straight and nothing rings, and then it starts afresh" {

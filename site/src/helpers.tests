@@ -51,6 +51,12 @@ pub fn handle_heights(tab: BrowserTab) -> List<F64> {
   ["red", "gold", "blue"].map(cord => place_of(tab, ".cord-{cord} .handle").y)
 }
 
+pub fn slider_values(tab: BrowserTab) -> List<Text> {
+  ["red", "gold", "blue"].map(cord => tab.value("Pull the {cord} cord"))
+}
+
+pub fn readings(tab: BrowserTab) -> List<Text> { tab.texts(css(".tension")) }
+
 // A cord's route on the board, with a letter for the guide at each joint down to its anchor.
 pub fn laced(tab: BrowserTab, cord: Str) -> Text {
   points_of(tab, "#lacing-{cord} .cord")[1..]

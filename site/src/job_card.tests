@@ -1,5 +1,5 @@
-import test_tabs { css }
-import ./helpers { lift_lamp, open_room, place_of, move_arm }
+import test_tabs { css, wait }
+import ./helpers { lift_lamp, move_arm, open_room, place_of, readings, thing_at }
 import ./rules/plane { point }
 
 with test_tabs
@@ -24,6 +24,29 @@ test "following the first hint scratches the itch, and Next job moves on in a ti
 
   // The line is 130 above the middle of the lamp.
   expect tab.attribute(css(".goal .mark"), "d") == "M155 388h150"
+}
+
+test "the hat is lifted by hand, and Next job tidies up and goes round to the first job" {
+  set_time_limit(120s)
+
+  tab = open_room()
+  tab.click("The hat")
+  tab.click("Use Swan neck")
+  move_arm(tab, 370, 70, 2s)
+  tab.type("Pull the red cord", "50")
+  tab.type("Pull the gold cord", "35")
+  wait(2s)
+  move_arm(tab, 410, 70, 2s)
+  move_arm(tab, 410, 282, 2s)
+  tab.type("Pull the gold cord", "85")
+  wait(2s)
+  move_arm(tab, 410, 90, 5s)
+  expect tab.is_visible("1 of 6 done")
+
+  tab.click("Next job")
+  expect tab.texts(css("[role=tab][aria-selected=true]")) == ["The itch"]
+  expect thing_at(tab, "hat") == point(561, 360) and place_of(tab, ".carriage") == point(370, 200)
+  expect readings(tab) == ["slack", "slack", "slack"] and tab.is_visible("Use Standard")
 }
 
 test "a job counts while another is chosen, counts once, and is remembered" {

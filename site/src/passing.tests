@@ -55,6 +55,21 @@ test "a cup that's put back into the hand is see-through and named, until the ha
   expect is_cup_home(tab) and see_through(tab).is_empty() and words(tab) == ""
 }
 
+test "a cup that's passing through the hand waits with the jobs' room, until that's tidied" {
+  set_time_limit(120s)
+
+  tab = open_room()
+  lift_cup(tab, 275)
+  put_back(tab, "teacup")
+  expect see_through(tab) == [:teacup] and words(tab) == cup_words
+  tab.click("Puzzles")
+  expect see_through(tab).is_empty() and words(tab) == ""
+  tab.click("Jobs")
+  expect see_through(tab) == [:teacup] and words(tab) == cup_words
+  tab.click("Tidy up")
+  expect see_through(tab).is_empty() and words(tab) == ""
+}
+
 test "a cup that's put back from higher up soon looks solid" {
   set_time_limit(120s)
 

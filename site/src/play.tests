@@ -1,5 +1,8 @@
 import test_tabs { becomes_true, css, wait }
-import ./helpers { grip_lamp, handle_heights, laced, move_arm, open_room, place_of, thing_at }
+import ./helpers {
+  grip_lamp, handle_heights, laced, move_arm, open_room, place_of, readings, slider_values,
+  thing_at,
+}
 import ./rules/plane { point }
 
 with test_tabs
@@ -146,4 +149,39 @@ test "Tidy up, a slider and a key end a demonstration and then act" {
   }
 
   expect tab.is_visible("Show me") and tab.value("Pull the gold cord") == gold
+}
+
+test "a puzzle's writhing never reaches the jobs' room, and isn't kept" {
+  tab = open_room()
+  tab.type("Pull the red cord", "5")
+  helpers.open_puzzle(tab, "Slalom")
+  tab.click("Writhe while I thread")
+  wait(2s)
+  tab.click("Jobs")
+  expect not tab.is_checked("Writhe while I thread") and slider_values(tab) == ["5", "0", "0"]
+
+  tab.click("Puzzles")
+  expect tab.texts(css("[role=tab][aria-selected=true]")) == ["Slalom"]
+  expect not tab.is_checked("Writhe while I thread")
+  expect readings(tab) == ["slack", "slack", "slack"]
+}
+
+test "the button of the list that's already open ends a demonstration, and resets nothing" {
+  tab = open_room()
+  helpers.open_puzzle(tab, "Slalom")
+  tab.type("Pull the red cord", "5")
+  tab.click("Puzzles")
+  expect tab.value("Pull the red cord") == "5"
+  tab.click("Show me")
+  wait(3s)
+  expect tab.value("Pull the red cord") == "50"
+  tab.click("Puzzles")
+  expect tab.is_visible("Show me") and tab.value("Pull the red cord") == "5"
+
+  tab.click("Jobs")
+  tab.type("Pull the blue cord", "5")
+  tab.click("Show me")
+  expect tab.is_visible("Stop")
+  tab.click("Jobs")
+  expect tab.is_visible("Show me") and slider_values(tab) == ["0", "0", "5"]
 }
