@@ -1,7 +1,7 @@
 import random
 import test_tabs { BrowserTab, css, wait }
 import ./helpers { arm_points, handle_heights, open_room, place_of, readings, thing_at }
-import ./rules/demos { Demo }
+import ./rules/demos { JobDemo }
 import ./rules/notation
 import ./rules/patterns
 import ./rules/plane { point }
@@ -183,7 +183,7 @@ test "a demonstration shows its own handles slipping, and not the person's" {
   wait(1s)
   tab.click("The hug")
   tab.click("Show me")
-  var twin = Demo(:hug)
+  var twin = JobDemo(:hug)
   for (frames, is_red_slipping) in [(68, false), (4, true), (4, false)] {
     wait(50ms * frames)
     for _ in 0..12 * frames { twin.step() }

@@ -4,7 +4,7 @@ import widgets/tabs
 import ./card { Progress, ShowMe, Tick }
 import ./checklist
 import ./play
-import ./rules/demos
+import ./rules/demos { JobDemo }
 import ./rules/jobs { Job }
 import ./rules/notation
 import ./rules/patterns { Pattern }
@@ -33,10 +33,10 @@ pub view JobTabs() {
 }
 
 pub view JobInstructions(job: Job) {
-  live is_finished = play.demo is none and play.shown.is_done(job)
+  live is_finished = not play.is_showing and play.shown.is_done(job)
 
   <p>
-    if play.demo is some(demo) {
+    if play.demo is some(:job(demo)) {
       <b>"{demos.pattern_for(job).label} pattern: "</b>
       {demo.move().caption}
     } else if not @is_finished {
@@ -53,7 +53,7 @@ pub view JobInstructions(job: Job) {
       "Next job"<Icon name={icons.arrow_right}/>
     </button>
   } else {
-    <ShowMe on.start={play.start_demo(job)}/>
+    <ShowMe on.start={play.start_demo(:job(JobDemo(job)))}/>
   }
 }
 

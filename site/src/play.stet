@@ -2,7 +2,6 @@
 import ./checklist
 import ./editor
 import ./rules/attempt { Attempt, Source }
-import ./rules/challenges { Challenge, Walkthrough }
 import ./rules/cords { full_pull }
 import ./rules/demos { Demo }
 import ./rules/game { Game }
@@ -36,11 +35,10 @@ pub var latest_source = Source.supplied(:ding)
 
 // A demonstration plays in a room of its own, while the person's waits as they left it.
 pub var demo: Demo? = none
-pub var walkthrough: Walkthrough? = none
-pub live is_showing = @demo is not none or @walkthrough is not none
+pub live is_showing = @demo is not none
 
-pub live shown: Game = @demo?.game else @own_game
-pub live shown_attempt: Attempt? = if @walkthrough is some(it) { it.attempt } else { @attempt }
+pub live shown: Game = if @demo is some(:job(it)) { it.game } else { @own_game }
+pub live shown_attempt: Attempt? = if @demo is some(:puzzle(it)) { it.attempt } else { @attempt }
 
 pub live scene = if editor.is_open {
   editor.layout.scene()
@@ -48,7 +46,7 @@ pub live scene = if editor.is_open {
   @shown_attempt?.scene else @shown.scene
 }
 
-pub live shown_rig = @demo?.rig else @walkthrough?.rig else workshop.setup
+pub live shown_rig = @demo?.rig() else workshop.setup
 pub live shown_pulls = if @is_showing { @scene.pulls } else { @controls.pulls }
 
 // The things that can be put back now.
@@ -68,7 +66,7 @@ task keep_moving {
     seconds_owed += min(now - last_frame, 50.0) / 1000.0
     last_frame = now
     while seconds_owed >= step_seconds {
-      if @demo is none and @walkthrough is none { step_own_room() } else { step_demo() }
+      if @is_showing { step_demo() } else { step_own_room() }
       seconds_owed -= step_seconds
     }
   }
@@ -110,17 +108,11 @@ fn step_demo() {
   claim never uses Storage.set
 
   if edit @demo is some(playing) { playing.step() }
-  if edit @walkthrough is some(playing) { playing.step() }
-  if @demo?.is_over == true or @walkthrough?.is_over() == true { stop_demo() }
+  if @demo?.is_over() == true { stop_demo() }
 }
 
-pub fn start_demo(job: Job) { @demo = Demo(job) }
-pub fn start_walkthrough(challenge: Challenge) { @walkthrough = Walkthrough(challenge) }
-
-pub fn stop_demo() {
-  @demo = none
-  @walkthrough = none
-}
+pub fn start_demo(take chosen: Demo) { @demo = chosen }
+pub fn stop_demo() { @demo = none }
 
 pub fn open_puzzle(source: Source) {
   claim never uses Storage.set
@@ -191,16 +183,16 @@ pub fn steer(target: Point) {
 
 pub fn let_go() {
   // It ends any demonstration, and then the person has their rooms and handles as they left them.
-  spec was_showing = old @demo is not none or old @walkthrough is not none
-  claim @demo is none and @walkthrough is none
+  // These read `demo` itself, so that a mistake in `is_showing` can't make them true.
+  claim @demo is none
   claim identical(@own_game, old @own_game) and identical(@attempt, old @attempt)
-  claim if was_showing {
+  claim if old @demo is not none {
     identical(@controls, old @controls) and identical(@writhed_seconds, old @writhed_seconds)
   } else {
     @controls.pulls.all(pull => pull == 0) and @writhed_seconds is none
   }
 
-  if @demo is none and @walkthrough is none { release_handles() } else { stop_demo() }
+  if @is_showing { stop_demo() } else { release_handles() }
 }
 
 fn release_handles() {

@@ -6,7 +6,7 @@ import ./checklist
 import ./editor
 import ./play
 import ./rules/attempt { Attempt, Source }
-import ./rules/challenges { Challenge }
+import ./rules/challenges { Challenge, PuzzleDemo }
 import ./sharing
 import ./studio
 
@@ -41,7 +41,7 @@ pub view PuzzleTabs(source: Source) {
 pub view PuzzleInstructions(attempt: Attempt) {
   if editor.is_open { <Editing/> } else { <Playing attempt={attempt}/> }
   match attempt.source {
-    :supplied(challenge) => <ShowMe on.start={play.start_walkthrough(challenge)}/>
+    :supplied(challenge) => <ShowMe on.start={play.start_demo(:puzzle(PuzzleDemo(challenge)))}/>
     :own => <button class="primary" on.click={play.set_editing(not editor.is_open)}>
       if editor.is_open {
         <Icon name={icons.check}/>"Done"
@@ -73,8 +73,8 @@ view Editing() {
 
 view Playing(attempt: Attempt) {
   <p>
-    if play.walkthrough is some(walkthrough) {
-      {walkthrough.caption()}
+    if play.demo is some(:puzzle(demo)) {
+      {demo.caption()}
     } else if attempt.source == :own and studio.own.is_solved {
       "You've solved it as it stands, so now you can copy a link to it."
     } else if attempt.is_solved() {

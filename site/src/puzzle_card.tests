@@ -4,7 +4,7 @@ import ./helpers {
   nothing_earned, open_puzzle, open_room, place_of, ringing, routes_of, solve_with, tallies,
   thing_at,
 }
-import ./rules/challenges { Walkthrough }
+import ./rules/challenges { PuzzleDemo }
 import ./rules/notation
 import ./rules/patterns { Pattern }
 import ./rules/plane { point }
@@ -51,7 +51,7 @@ test "Show me solves each puzzle on its own threading, and leaves everything as 
   pose = arm_points(tab)
 
   tab.click("Show me")
-  expect routes_of(tab) == notation.write(Walkthrough(challenge).rig)
+  expect routes_of(tab) == notation.write(PuzzleDemo(challenge).rig)
   expect tab.attribute(css("section.board"), "inert") is not none
   expect becomes_true(6s, () => is_solved(tab))
   expect ringing(tab).all(it => it) and (place_of(tab, ".carriage") - carriage).length() < 5.0

@@ -40,32 +40,31 @@ table solution(challenge: Challenge) -> (Str, Pulls) {
 const looking_seconds = 1.5
 const playing_seconds = 7.0
 
-// A demonstration of a puzzle.
-pub type Walkthrough {
+pub type PuzzleDemo {
   pub readonly rig: Rig,
   pub readonly attempt: Attempt,
   pulls: Pulls,
   seconds_in: F64 = 0.0,
 }
 
-pub fn Walkthrough.new(challenge: Challenge) -> Walkthrough {
+pub fn PuzzleDemo.new(challenge: Challenge) -> PuzzleDemo {
   (notes, pulls) = solution(challenge)
-  Walkthrough {
+  PuzzleDemo {
     rig: notation.read(notes) else panic("a solution is misspelled"),
     attempt: Attempt(:supplied(challenge), challenge.puzzle()),
     pulls,
   }
 }
 
-pub fn Walkthrough.is_over(self) -> Bool { @seconds_in >= playing_seconds }
+pub fn PuzzleDemo.is_over(self) -> Bool { @seconds_in >= playing_seconds }
 
-pub fn Walkthrough.caption(self) -> Text {
+pub fn PuzzleDemo.caption(self) -> Text {
   pulled = Cord.all.filter(cord => @pulls[Int(cord)] > 0)
   steps = pulled.map(cord => "{cord.name} to {percent_of(@pulls[Int(cord)])}")
   "Thread it as the board shows, pull {steps.join(" and ")}, and hold it there."
 }
 
-pub fn Walkthrough.step(edit self) {
+pub fn PuzzleDemo.step(edit self) {
   @attempt.step(@rig, if @seconds_in < looking_seconds { [0; rig.cord_count] } else { @pulls })
   @seconds_in += step_seconds
 }

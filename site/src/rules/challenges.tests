@@ -1,12 +1,12 @@
 import ./ruler
 
-fn played(take showing: Walkthrough) -> Attempt {
+fn played(take showing: PuzzleDemo) -> Attempt {
   while not showing.is_over() { showing.step() }
   showing.attempt
 }
 
-test "each walkthrough solves its puzzle, with pulls that a slider can make" {
-  showing = Walkthrough(each(Challenge.all))
+test "each demonstration solves its puzzle, with pulls that a slider can make" {
+  showing = PuzzleDemo(each(Challenge.all))
   expect showing.pulls.all(pull => pull % 10 == 0)
   ending = played(showing)
   expect ending.is_solved() and ending.ringing_count() == ending.scene.bells.size
@@ -21,7 +21,7 @@ test "each walkthrough solves its puzzle, with pulls that a slider can make" {
 
 // A person's hand is less exact than a demonstration's, and so is another browser's sine.
 test "each solution still works if its pulls are a little off" {
-  var showing = Walkthrough(each(Challenge.all))
+  var showing = PuzzleDemo(each(Challenge.all))
   error = each(-50, -10, 10, 50)
   for edit pull in showing.pulls {
     if pull > 0 { pull += error }
@@ -30,9 +30,9 @@ test "each solution still works if its pulls are a little off" {
   expect played(showing).is_solved()
 }
 
-expect Walkthrough(:ding).rig == rig.standard
+expect PuzzleDemo(:ding).rig == rig.standard
 
-expect Walkthrough(:peal).caption()
+expect PuzzleDemo(:peal).caption()
   == "Thread it as the board shows, pull red to 50 and gold to 70, and hold it there."
 
 // Whether these pulls solve it within four seconds. Progress takes 360 steps from nothing, so one

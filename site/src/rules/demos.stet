@@ -1,4 +1,6 @@
-// A way to do each job. A demonstration has only the controls that a person has.
+// What Show me plays, and a way to do each job. A demonstration has only the controls that a person
+// has.
+import ./challenges { PuzzleDemo }
 import ./cords { Pull }
 import ./game { Game }
 import ./jobs { Job }
@@ -7,6 +9,29 @@ import ./patterns { Pattern }
 import ./plane { point }
 import ./rig { Pulls, Rig }
 import ./world { Controls }
+
+pub type Demo = job(JobDemo) | puzzle(PuzzleDemo)
+
+pub fn Demo.rig(self) -> Rig {
+  match self {
+    :job(demo) => demo.rig
+    :puzzle(demo) => demo.rig
+  }
+}
+
+pub fn Demo.is_over(self) -> Bool {
+  match self {
+    :job(demo) => demo.is_over()
+    :puzzle(demo) => demo.is_over()
+  }
+}
+
+pub fn Demo.step(edit self) {
+  match edit self {
+    :job(demo) => demo.step()
+    :puzzle(demo) => demo.step()
+  }
+}
 
 pub data Move { caption: Text, controls: Controls, seconds: F64 }
 
@@ -85,26 +110,28 @@ fn scrubs() -> List<Move> {
   )
 }
 
-pub type Demo {
-  pub readonly job: Job,
+pub type JobDemo {
   pub readonly rig: Rig,
   pub readonly game: Game = Game(),
   moves: List<Move>,
   at: Int = 0,
   seconds_in: F64 = 0.0,
-  pub readonly is_over: Bool = false,
 }
 
-pub fn Demo.new(job: Job) -> Demo {
-  Demo { job, rig: pattern_for(job).rig(), moves: moves_for(job) }
+pub fn JobDemo.new(job: Job) -> JobDemo {
+  JobDemo { rig: pattern_for(job).rig(), moves: moves_for(job) }
 }
 
-pub fn Demo.move(self) -> Move { @moves[@at] }
+pub fn JobDemo.move(self) -> Move { @moves[@at] }
 
-pub fn Demo.step(edit self) {
+// Any move but the last gives way to the next as soon as its time is up.
+pub fn JobDemo.is_over(self) -> Bool { @seconds_in >= @moves[@at].seconds }
+
+pub fn JobDemo.step(edit self) {
   @game.step(@rig, @moves[@at].controls)
   @seconds_in += step_seconds
-  if @seconds_in < @moves[@at].seconds { return }
-  @seconds_in = 0.0
-  if @at + 1 < @moves.size { @at += 1 } else { @is_over = true }
+  if @seconds_in >= @moves[@at].seconds and @at + 1 < @moves.size {
+    @at += 1
+    @seconds_in = 0.0
+  }
 }

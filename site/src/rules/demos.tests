@@ -2,8 +2,8 @@ import ./room
 
 test "each demonstration finishes its own job, and no other" {
   job = each(Job.all)
-  var demo = Demo(job)
-  while not demo.is_over { demo.step() }
+  var demo = JobDemo(job)
+  while not demo.is_over() { demo.step() }
   expect Job.all.filter(it => demo.game.is_done(it)) == [job]
 }
 
@@ -11,9 +11,9 @@ test "each demonstration finishes its own job, and no other" {
 test "each demonstration still works if its moves are a little off" {
   job = each(Job.all)
   error = each(point(1.5, 0), point(-1.5, 0), point(0, 1.5), point(0, -1.5))
-  var demo = Demo(job)
+  var demo = JobDemo(job)
   for edit step in demo.moves { step.controls.carriage += error }
-  while not demo.is_over { demo.step() }
+  while not demo.is_over() { demo.step() }
   expect demo.game.is_done(job)
 }
 

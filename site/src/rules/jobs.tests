@@ -1,5 +1,5 @@
 import ./contacts
-import ./demos { Demo }
+import ./demos { JobDemo }
 import ./game { Game }
 import ./plane { Point, point }
 import ./rig { Pulls }
@@ -75,15 +75,15 @@ test "only the fingers scratch, though another link rubs the itch" {
 }
 
 // Plays a demonstration up to the move that has this caption.
-fn demo_until(job: Job, caption: Str) -> Demo {
-  var demo = Demo(job)
+fn demo_until(job: Job, caption: Str) -> JobDemo {
+  var demo = JobDemo(job)
   while demo.move().caption != caption { demo.step() }
   demo
 }
 
 test "a hat that's pinched while it's still on his head isn't aloft" {
   var demo = demo_until(:hat, "Pinch with gold."), propped_steps = 0
-  while not demo.is_over {
+  while not demo.is_over() {
     demo.step()
     scene = demo.game.scene
     hat = contacts.Body.thing(Int(Kind.hat))

@@ -1,9 +1,9 @@
-import ./demos { Demo }
+import ./demos { JobDemo }
 
 // All that he says during a job's demonstration.
 fn commentary(job: Job) -> List<Remark> {
-  var demo = Demo(job), heard = List<Remark>()
-  while not demo.is_over {
+  var demo = JobDemo(job), heard = List<Remark>()
+  while not demo.is_over() {
     if demo.game.talk.current(:asking(job)) is some(remark) and heard.last() != remark {
       heard.push(remark)
     }

@@ -1,7 +1,7 @@
 // Plays with the whole room as roughly as a person can, and measures it after every step.
 import random
 import ./contacts { Body, Contact, Pair }
-import ./demos { Demo }
+import ./demos { JobDemo }
 import ./notation
 import ./patterns { Pattern }
 import ./plane { point }
@@ -201,8 +201,8 @@ test "a fingertip that's cracked like a whip doesn't go into the floor or the ma
 }
 
 test "a hat that's hurled high over the walls comes back down in the room" {
-  var demo = Demo(:hat)
-  while not demo.is_over { demo.step() }
+  var demo = JobDemo(:hat)
+  while not demo.is_over() { demo.step() }
 
   var scene = copy demo.game.scene
   for bout in [
