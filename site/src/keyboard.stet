@@ -51,14 +51,16 @@ fn axis(forward: Str, backward: Str) -> F64 {
 
 fn apply_held(seconds: F64) {
   heading = point(axis("arrowright", "arrowleft"), axis("arrowdown", "arrowup"))
-  play.steer(play.controls.carriage + heading * (steer_rate * seconds))
+  play.steer(play.inputs.controls.carriage + heading * (steer_rate * seconds))
 
   due = @spare_pull + pull_rate * seconds
   @spare_pull = due - due.round()
   for cord in Cord.all {
     (tighten, loosen) = keys_of(cord)
     change = (axis(tighten, loosen) * due.round()).to_int_clamped(-1000, 1000)
-    if change != 0 { play.pull(cord, play.controls.pulls[Int(cord)] + change) }
+    if change != 0 {
+      play.pull(cord, play.inputs.controls.pulls[Int(cord)] + change)
+    }
   }
 }
 

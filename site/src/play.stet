@@ -16,17 +16,17 @@ import ./rules/writhing
 import ./studio
 import ./workshop
 
+// What's working the arm: the controls, and how long the handles have been working themselves, if
+// they are.
+pub data Inputs { controls: Controls = Controls {}, writhed_seconds: F64? = none }
+
 var own_game = Game()
-pub var controls = Controls {}
+pub var inputs = Inputs {}
+pub live is_writhing = @inputs.writhed_seconds is not none
 
-// How long the handles have been working themselves, if they are.
-var writhed_seconds: F64? = none
-pub live is_writhing = @writhed_seconds is not none
-
-// While a puzzle is open, the jobs' room waits, and so do the controls that it was left with.
+// While a puzzle is open, the jobs' room waits, and so do the inputs that it was left with.
 var attempt: Attempt? = none
-var waiting_controls = Controls {}
-var waiting_writhed_seconds: F64? = none
+var waiting_inputs = Inputs {}
 
 pub live open_source: Source? = @attempt?.source
 
@@ -47,7 +47,7 @@ pub live scene = if editor.is_open {
 }
 
 pub live shown_rig = @demo?.rig() else workshop.setup
-pub live shown_pulls = if @is_showing { @scene.pulls } else { @controls.pulls }
+pub live shown_pulls = if @is_showing { @scene.pulls } else { @inputs.controls.pulls }
 
 // The things that can be put back now.
 pub live strays: List<Kind> = if @is_showing or editor.is_open {
@@ -74,9 +74,9 @@ task keep_moving {
 
 fn step_own_room() {
   if editor.is_open { return }
-  if @writhed_seconds is some(seconds) {
-    @controls.pulls = writhing.pulls_at(seconds)
-    @writhed_seconds = seconds + step_seconds
+  if @inputs.writhed_seconds is some(seconds) {
+    @inputs.controls.pulls = writhing.pulls_at(seconds)
+    @inputs.writhed_seconds = seconds + step_seconds
   }
 
   if @attempt is none { step_jobs() } else { step_puzzle() }
@@ -84,7 +84,7 @@ fn step_own_room() {
 
 fn step_jobs() {
   unfinished = Job.all.filter(job => not @own_game.is_done(job))
-  @own_game.step(workshop.setup, @controls)
+  @own_game.step(workshop.setup, @inputs.controls)
   for job in unfinished {
     if @own_game.is_done(job) { checklist.tick(job, @own_game) }
   }
@@ -94,7 +94,7 @@ fn step_puzzle() {
   claim never uses checklist.tick
 
   was_solved = @attempt?.is_solved() == true
-  if edit @attempt is some(playing) { playing.step(workshop.setup, @controls.pulls) }
+  if edit @attempt is some(playing) { playing.step(workshop.setup, @inputs.controls.pulls) }
   stepped = @attempt else return
   if was_solved or not stepped.is_solved() { return }
   match stepped.source {
@@ -119,11 +119,7 @@ pub fn open_puzzle(source: Source) {
 
   stop_demo()
   if @open_source == source { return }
-  if @attempt is none {
-    @waiting_controls = @controls
-    @waiting_writhed_seconds = @writhed_seconds
-  }
-
+  if @attempt is none { @waiting_inputs = @inputs }
   @latest_source = source
   editor.set_open(false)
   start_puzzle(source)
@@ -160,12 +156,11 @@ pub fn leave_puzzle() {
   if @attempt is none { return }
   editor.set_open(false)
   @attempt = none
-  @controls = @waiting_controls
-  @writhed_seconds = @waiting_writhed_seconds
+  @inputs = @waiting_inputs
 }
 
 pub fn set_writhing(is_on: Bool) {
-  @writhed_seconds = if is_on { 0.0 } else { none }
+  @inputs.writhed_seconds = if is_on { 0.0 } else { none }
 }
 
 // A handle stays where it's left, so that one hand can work all three.
@@ -173,12 +168,12 @@ pub fn pull(cord: Cord, amount: Int) {
   if editor.is_open { return }
   stop_demo()
   set_writhing(false)
-  @controls.pulls[Int(cord)] = amount.clamp(0, full_pull)
+  @inputs.controls.pulls[Int(cord)] = amount.clamp(0, full_pull)
 }
 
 pub fn steer(target: Point) {
   stop_demo()
-  if @attempt is none { @controls.carriage = room.within_reach(target) }
+  if @attempt is none { @inputs.controls.carriage = room.within_reach(target) }
 }
 
 pub fn let_go() {
@@ -187,9 +182,9 @@ pub fn let_go() {
   claim @demo is none
   claim identical(@own_game, old @own_game) and identical(@attempt, old @attempt)
   claim if old @demo is not none {
-    identical(@controls, old @controls) and identical(@writhed_seconds, old @writhed_seconds)
+    identical(@inputs, old @inputs)
   } else {
-    @controls.pulls.all(pull => pull == 0) and @writhed_seconds is none
+    @inputs.controls.pulls.all(pull => pull == 0) and @inputs.writhed_seconds is none
   }
 
   if @is_showing { stop_demo() } else { release_handles() }
@@ -197,13 +192,13 @@ pub fn let_go() {
 
 fn release_handles() {
   set_writhing(false)
-  @controls.pulls = [0; rig.cord_count]
+  @inputs.controls.pulls = [0; rig.cord_count]
 }
 
 pub fn put_back(kind: Kind) {
   // The ticks and the threading are all in storage, so this can't change them.
   claim never uses Storage
-  claim identical(@controls, old @controls) and identical(@writhed_seconds, old @writhed_seconds)
+  claim identical(@inputs, old @inputs)
   claim if old @attempt is not none { identical(@own_game, old @own_game) }
 
   if not @strays.has(kind) { return }
@@ -213,7 +208,6 @@ pub fn put_back(kind: Kind) {
 pub fn tidy_up() {
   if @attempt is some(playing) { return start_puzzle(copy playing.source) }
   stop_demo()
-  release_handles()
   @own_game = Game()
-  @controls = Controls {}
+  @inputs = Inputs {}
 }

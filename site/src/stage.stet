@@ -42,7 +42,7 @@ fn press(event: PointerEvent) {
     offset = handles.handle_y(play.scene.pulls[Int(cord)]) - at.y
     @holds[event.id] = :handle(cord, if offset.abs() < 35.0 { offset } else { 0.0 })
   } else if play.open_source is none {
-    @holds[event.id] = :carriage(play.controls.carriage - at)
+    @holds[event.id] = :carriage(play.inputs.controls.carriage - at)
   }
 
   drag(event)
