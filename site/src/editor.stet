@@ -12,26 +12,46 @@ import ./rules/route { joint_count }
 import ./studio
 
 // A pointer may slide this many screen pixels from where it pressed a piece, and only choose it.
-const max_slip = 8.0
+const max_wander = 8.0
 
 // The bell after the last is a new one.
 pub type Piece = carriage | bell(Int)
 
-// What's carrying the piece. A pointer keeps it as far away as it was when it was pressed. Until
-// that press becomes a drag, `choosing_at` is where on the screen it was made.
-type Carrier = pointer(id: Int, offset: Point, choosing_at: Point?) | keys
+// A pointer keeps a piece as far away as it was when it was pressed.
+data Pointer { id: Int, offset: Point }
 
-// A piece on its way, which may be anywhere until it's put down.
-data Carry { piece: Piece, to: Spot, by: Carrier, edit_count: Int }
+// A press begins by choosing, which moves nothing, and becomes a drag once it has wandered too far.
+// A piece that's dragged, or nudged by the arrow keys, may be anywhere until it's put down.
+type Gesture =
+  | choosing(by: Pointer, pressed_on_screen: Point)
+  | dragging(by: Pointer, to: Spot)
+  | nudging(to: Spot)
+
+data Hold { piece: Piece, gesture: Gesture, edit_count: Int }
+
+fn Hold.pointer(self) -> Pointer? {
+  match @gesture {
+    :choosing(by, _) | :dragging(by, _) => by
+    :nudging(_) => none
+  }
+}
+
+// The edit that putting the piece down now would make to `before`.
+fn Hold.change(self, before: Layout) -> Edit? {
+  match @gesture {
+    :choosing(_, _) => none
+    :dragging(_, to) | :nudging(to) => edit_for(before, @piece, to)
+  }
+}
 
 pub var is_open = false
-var carry: Carry? = none
+var hold: Hold? = none
 var last_chosen = Piece.bell(0)
 
 live saved_layout = studio.own.puzzle.layout
 
-pub live layout = if @carry is some(carry) {
-  creation.edited(@saved_layout, edit_for(@saved_layout, carry))
+pub live layout = if @hold?.change(@saved_layout) is some(change) {
+  creation.edited(@saved_layout, change)
 } else {
   @saved_layout
 }
@@ -41,13 +61,9 @@ pub live chosen: Piece = match @last_chosen {
   :bell(index) => :bell(min(index, @layout.bells.size - 1))
 }
 
-fn edit_for(before: Layout, carried: Carry) -> Edit {
-  :bell(index) = carried.piece else return :move_carriage(carried.to)
-  if before.bells.get(index) is some(from) {
-    :move_bell(from, carried.to)
-  } else {
-    :add_bell(carried.to)
-  }
+fn edit_for(before: Layout, piece: Piece, to: Spot) -> Edit {
+  :bell(index) = piece else return :move_carriage(to)
+  if before.bells.get(index) is some(from) { :move_bell(from, to) } else { :add_bell(to) }
 }
 
 fn spot_of(piece: Piece) -> Spot {
@@ -61,48 +77,51 @@ pub fn describe(piece: Piece) -> Text {
 
 pub fn set_open(is_on: Bool) {
   @is_open = is_on
-  @carry = none
+  @hold = none
 }
 
-// What was being carried may not be there after another tab's edit.
+// What was being held may not be there after another tab's edit.
 task follow_edits {
   restart on studio.own.edit_count
 
-  if @carry?.edit_count != studio.own.edit_count { @carry = none }
+  if @hold?.edit_count != studio.own.edit_count { @hold = none }
 }
 
-fn attempt_edit(change: Edit, refusal: Str = "") {
+fn apply_or_explain(change: Edit, refusal: Str = "") {
   studio.apply(change) catch fault { toasts.show("{refusal}{fault.reason}") }
 }
 
-fn carry_to(piece: Piece, target: Point, by: Carrier) {
-  at = if piece == :carriage { room.within_reach(target) } else { target }
-  @carry = Carry {
-    piece,
-    to: spot(at.x.round().to_int_clamped(), at.y.round().to_int_clamped()),
-    by,
-    edit_count: studio.own.edit_count,
-  }
-
+fn take_hold(piece: Piece, gesture: Gesture) {
+  @hold = Hold { piece, gesture, edit_count: studio.own.edit_count }
   @last_chosen = piece
 }
 
+// The nearest place to `target` that a piece can be carried to.
+fn spot_near(piece: Piece, target: Point) -> Spot {
+  at = if piece == :carriage { room.within_reach(target) } else { target }
+  spot(at.x.round().to_int_clamped(), at.y.round().to_int_clamped())
+}
+
+fn drag_to(piece: Piece, pointer: Pointer, at: Point) {
+  take_hold(piece, :dragging(pointer, spot_near(piece, at + pointer.offset)))
+}
+
 fn put_down() {
-  carried = @carry.take() else return
-  if carried.by is :pointer(_, _, some(_)) { return }
-  change = edit_for(@saved_layout, carried)
-  attempt_edit(change, refusal: if change is :add_bell(_) { "" } else { "That's been put back. " })
+  held = @hold.take() else return
+  change = held.change(@saved_layout) else return
+  refusal: Str = if change is :add_bell(_) { "" } else { "That's been put back. " }
+  apply_or_explain(change, refusal: refusal)
 }
 
 pub fn add_bell() {
-  attempt_edit(:add_bell(creation.free_spot(@saved_layout)))
+  apply_or_explain(:add_bell(creation.free_spot(@saved_layout)))
   @last_chosen = :bell(@saved_layout.bells.size - 1)
   Window.focus("bell-{@saved_layout.bells.size - 1}")
 }
 
 pub fn remove_bell() {
-  @carry = none
-  if @chosen is :bell(index) { attempt_edit(:remove_bell(@saved_layout.bells[index])) }
+  @hold = none
+  if @chosen is :bell(index) { apply_or_explain(:remove_bell(@saved_layout.bells[index])) }
 }
 
 // How far a point is outside a piece. The carriage can be held by any part of its arm.
@@ -123,28 +142,27 @@ fn pieces() -> List<Piece> {
 
 // A press takes the nearest piece within `reach`. On the bare wall, it brings a new bell.
 pub fn press(id: Int, at: Point, on_screen: Point, reach: F64) {
-  if @carry?.by is some(:pointer(_, _, _)) { return }
+  if @hold?.pointer() is not none { return }
   put_down()
   nearest = pieces().min_by(it => distance_to(it, at)) else panic("there's always a carriage")
   if distance_to(nearest, at) <= reach {
-    from = spot_of(nearest).point()
-    carry_to(nearest, from, :pointer(id, from - at, on_screen))
+    take_hold(nearest, :choosing(Pointer { id, offset: spot_of(nearest).point() - at }, on_screen))
   } else if at.x < room.wall {
-    carry_to(:bell(@layout.bells.size), at, :pointer(id, point(0, 0), none))
+    drag_to(:bell(@layout.bells.size), Pointer { id, offset: point(0, 0) }, at)
   }
 }
 
 pub fn drag(id: Int, at: Point, on_screen: Point) {
-  Carry { piece, by: :pointer(holder, offset, choosing_at), .. } = copy @carry else return
-  if choosing_at is some(start) and (on_screen - start).length() <= max_slip { return }
-  if holder == id { carry_to(piece, at + offset, :pointer(id, offset, none)) }
+  held = copy @hold else return
+  pointer = held.pointer() else return
+  if held.gesture is :choosing(_, start) and (on_screen - start).length() <= max_wander { return }
+  if pointer.id == id { drag_to(held.piece, pointer, at) }
 }
 
 // An interrupted touch leaves the piece where it was.
 pub fn release(id: Int, is_canceled: Bool) {
-  if @carry?.by is some(:pointer(holder, _, _)) and holder == id {
-    if is_canceled { @carry = none } else { put_down() }
-  }
+  if @hold?.pointer()?.id != id { return }
+  if is_canceled { @hold = none } else { put_down() }
 }
 
 table heading_for(key: Str) -> Point? {
@@ -157,14 +175,15 @@ table heading_for(key: Str) -> Point? {
 
 // A piece stays in hand from one arrow to the next, so that it can cross the arm or the man.
 pub fn press_key(event: KeyEvent) {
-  if keyboard.is_for_browser(event) or @carry?.by is some(:pointer(_, _, _)) { return }
+  if keyboard.is_for_browser(event) or @hold?.pointer() is not none { return }
   if heading_for(event.key) is some(heading) {
     stride = if event.shift { 10.0 } else { 1.0 }
-    carry_to(copy @chosen, spot_of(@chosen).point() + heading * stride, :keys)
+    piece = copy @chosen
+    take_hold(piece, :nudging(spot_near(piece, spot_of(piece).point() + heading * stride)))
   } else {
     match event.key {
       "Enter" | " " => put_down()
-      "Escape" => @carry = none
+      "Escape" => @hold = none
       "Delete" | "Backspace" => if not event.repeat { remove_bell() }
       else => return
     }
@@ -175,7 +194,7 @@ pub fn press_key(event: KeyEvent) {
 }
 
 pub fn lose_focus() {
-  if @carry?.by == :keys { put_down() }
+  if @hold?.gesture is some(:nudging(_)) { put_down() }
 }
 
 // A ring around each piece, which takes the focus. The chosen one's is crossed out while it's
@@ -191,7 +210,7 @@ pub view Rings() {
       role="button"
       aria-label={describe(piece)}
       transform="translate({pair(spot_of(piece).point())})"
-      on.focus={if @carry is none { @last_chosen = piece }}
+      on.focus={if @hold is none { @last_chosen = piece }}
     >
       <circle r={if piece is :bell(_) { bell_radius + 4.0 } else { carriage_radius + 4.0 }}/>
       if is_chosen and @layout.fault() is not none {

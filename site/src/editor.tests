@@ -142,6 +142,22 @@ test "keys do nothing while a bell is pressed, and a press adds a bell only on t
   expect slider_values(tab) == ["0", "0", "0"]
 }
 
+test "a finger that has only chosen a bell keeps it from a second finger, but not from an edit" {
+  (tab, other) = (open_editor(), open_editor())
+  tab.finger_down(css("#room"), first_bell.x, first_bell.y)
+  tab.finger_down(css("#room"), 700.0, 150.0, finger: 2)
+  tab.finger_move(css("#room"), 800.0, 150.0, finger: 2)
+  tab.finger_up(finger: 2)
+  tab.focus(css("#carriage"))
+  expect place_of(tab, ".piece.chosen") == first_bell and bells_of(tab) == [first_bell]
+
+  is_edited = each(false, true)
+  if is_edited { other.click("Add a bell") }
+  tab.finger_move(css("#room"), 700.0, 250.0)
+  tab.finger_up()
+  expect bells_of(tab)[0] == if is_edited { first_bell } else { point(700, 250) }
+}
+
 test "a bell that the keys carry back is no edit, and Done puts down one that's still carried" {
   set_time_limit(120s)
 

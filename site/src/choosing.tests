@@ -1,4 +1,4 @@
-// A slip of the finger or the mouse mustn't change the person's own puzzle.
+// A press that's only meant to choose a piece, or to open the editor, mustn't change the puzzle.
 import math { tau }
 import random
 import test_tabs { BoundingBox, BrowserTab, css, wait }
