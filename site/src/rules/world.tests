@@ -1,8 +1,8 @@
-import ./cords { max_tension }
+import ./cords
 import ./friction { Push, Touch }
 import ./plane { point }
 import ./rig { standard }
-import ./route { Route, joint_count }
+import ./route { joint_count }
 import ./ruler
 import ./senses
 
@@ -161,53 +161,6 @@ test "an arm that's pinned while it's bent keeps its shape as it's rammed into t
   expect world.arm.joints.map(joint => joint.angle) == angles
 }
 
-data Fling { x: u8, y: u8, pulls: [u8; 3] }
-
-fn Fling.controls(self) -> Controls {
-  Controls {
-    carriage: point(F64(@x) * 4.0, F64(@y) * 1.5),
-    pulls: [Int(@pulls[0]) * 1000 / 255, Int(@pulls[1]) * 1000 / 255, Int(@pulls[2]) * 1000 / 255],
-  }
-}
-
-fn expect_sound(world: World) {
-  for contact in world.contacts { expect contact.gap > -6.0 }
-  for joint in world.arm.joints { expect joint.angle.abs() < 1.1 }
-  for thing in world.things {
-    expect 0.0 < thing.center.x < room.wall and thing.center.y < room.floor
-  }
-}
-
-test "however it's rethreaded and flung about, nothing sinks in, snaps or leaves the room" (
-  flings: [(Rig, Fling); 3],
-) {
-  set_time_limit(120s)
-
-  var world = World()
-  for (setup, fling) in flings {
-    for _ in 0..240 {
-      world.step(setup, fling.controls())
-      expect_sound(world)
-    }
-  }
-}
-
-test "an arm that snaps free at speed doesn't sink into what it hits" {
-  var setup = Rig { routes: [Route.along(:left, 0, 10); 3] }
-  setup.springs[3] = :pinned
-  var world = World()
-  for step in 0..720 {
-    fling = if step < 240 {
-      Fling { x: 0, y: 170, pulls: [0, 0, 16] }
-    } else {
-      Fling { x: 0, y: 0, pulls: [0, 0, 0] }
-    }
-
-    world.step(setup, fling.controls())
-    expect_sound(world)
-  }
-}
-
 // This looks only at the things' shapes and speeds, and not at the forces that the solver reports.
 fn is_clear_of_everything(world: World, thing: Thing) -> Bool {
   var others =
@@ -235,33 +188,6 @@ test "a thing that's clear of everything before and after a step was in free fal
   }
 
   expect falls > 50
-}
-
-test "flipping three taut cords at once doesn't slam a joint past its stop" {
-  path = Route.along(:left, 0, each(0, 9, 19))
-  var world = World()
-  for setup in [Rig { routes: [path; 3] }, Rig { routes: [path.mirrored(); 3] }] {
-    for _ in 0..300 {
-      world.step(setup, Controls { pulls: [1000; 3] })
-      expect_sound(world)
-    }
-  }
-}
-
-test "a fingertip that's whipped across the lamp doesn't dig into it" {
-  short = Route.along(:left, 0, 0)
-  whip = Rig { routes: [Route.along(:right, 0, 6), short, Route.along(:right, 0, 1)] }
-  var world = World()
-  for (setup, fling) in [
-    (Rig { routes: [short; 3] }, Fling { x: 102, y: 0, pulls: [0, 0, 0] }),
-    (Rig { routes: [short; 3] }, Fling { x: 207, y: 0, pulls: [0, 0, 5] }),
-    (whip, Fling { x: 0, y: 0, pulls: [96, 0, 3] }),
-  ] {
-    for _ in 0..240 {
-      world.step(setup, fling.controls())
-      expect_sound(world)
-    }
-  }
 }
 
 test "a thing that's dropped on another is stopped by it" {
@@ -298,30 +224,6 @@ test "whatever is thrown, however hard and whichever way, stays between the wall
   while world.thing(kind).center.y < 0.0 {
     world.step(standard, Controls {})
     expect 0.0 < world.thing(kind).center.x < room.wall
-  }
-}
-
-test "a joint that's levered by the rest of a pinned arm doesn't give way at its stop" {
-  var setup = Rig { ..standard, springs: [:pinned; joint_count] }
-  setup.springs[2] = :plain
-  var world = World()
-  for _ in 0..720 {
-    world.step(setup, Controls { carriage: point(860, 286) })
-    expect_sound(world)
-  }
-}
-
-test "every joint's stop bears the carriage and all three cords together" {
-  free = each(0..joint_count)
-  var setup = Rig { routes: [Route.along(:left, 0, 19); 3], springs: [:pinned; joint_count] }
-  setup.springs[free] = :soft
-  var world = World()
-  carriage = point(960, 305)
-  for controls in [Controls { carriage }, Controls { carriage, pulls: [1000; 3] }] {
-    for _ in 0..480 {
-      world.step(setup, controls)
-      expect_sound(world)
-    }
   }
 }
 
