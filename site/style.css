@@ -1,6 +1,21 @@
 @import "stet/look";
 
+/* This is only here for @custom-variant and @variant, which the build turns into plain media queries. Its layer keeps Tailwind's fonts and shadows under the look's. */
+@import "tailwindcss/theme" layer(theme);
+
 @palette { color: #2c6e61; gray: warm }
+
+/* The kinds of screen, which every style sheet asks for by name. A narrow one has no place for the board beside the room. */
+@custom-variant narrow (@media (width <= 58rem));
+
+/* A screen is at most one of these three. So a `phone` is upright, or else too small or too tall to have the sliders beside the room. */
+@custom-variant tall-tablet (@media (48rem < width <= 58rem) and (height >= 64rem));
+@custom-variant sideways-phone (@media (34rem <= width <= 60rem) and (height <= 30rem));
+@custom-variant phone { @media (width <= 48rem) { @variant not-sideways-phone { @slot } } }
+
+/* A phone may also be either of these, or both. */
+@custom-variant wide-phone { @variant phone { @media (width >= 24rem) { @slot } } }
+@custom-variant tall-phone { @variant phone { @media (max-aspect-ratio: 2/3) { @slot } } }
 
 :root {
   --font-heading: "Iowan Old Style", "Palatino Linotype", Palatino, Georgia, "DejaVu Serif", serif;
@@ -48,7 +63,7 @@ main {
 .explanation h2 { margin: 0 0 0.25rem; font-size: 1rem }
 .explanation p { margin: 0; color: #5f5343 }
 
-@media (max-width: 58rem) {
+@variant narrow {
   main { grid-template-columns: minmax(0, 1fr); padding: 0.7rem }
   .theater { display: contents }
   .masthead h1 { font-size: 1.35rem }
@@ -56,7 +71,7 @@ main {
 }
 
 /* A tall tablet has the room on top, and the controls and the board side by side below it. */
-@media (48rem < width <= 58rem) and (height >= 64rem) {
+@variant tall-tablet {
   main {
     grid-template:
       "masthead masthead" auto
@@ -69,13 +84,13 @@ main {
 
   .stage { grid-area: stage }
   .dashboard { grid-area: dashboard }
-  .jobs { grid-area: card }
+  .list-card { grid-area: card }
   section.board { grid-area: board }
   .explanation { grid-area: explanation; margin-top: 0.3rem }
 }
 
 /* A phone on its side has the room at the left, where it stays while the controls scroll past. */
-@media (34rem <= width <= 60rem) and (height <= 30rem) {
+@variant sideways-phone {
   main {
     grid-template:
       "stage masthead" auto
@@ -93,6 +108,6 @@ main {
   .masthead p { display: none }
   .stage { grid-area: stage }
   .dashboard { grid-area: dashboard }
-  .jobs { grid-area: card }
+  .list-card { grid-area: card }
   section.board { grid-area: board; justify-self: center; width: min(100%, 26rem) }
 }

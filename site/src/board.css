@@ -37,6 +37,6 @@ li .tip { right: calc(100% - 16px) }
 }
 
 /* The board may reach nearly to the window's edge. */
-@media (max-width: 58rem) {
+@variant narrow {
   li .tip { padding-inline: 1px; font-size: 0.68rem }
 }

@@ -7,7 +7,7 @@
 .rooms { flex: none; background: #f0e4c4 }
 .rooms button { flex: 1; flex-direction: column; gap: 0; min-height: 0; padding: 0.15rem 0.6rem; line-height: 1.15 }
 .rooms small { font-size: 0.72rem; font-weight: 400; color: #5f5343; white-space: nowrap }
-.jobs :global([role=tabpanel]) { margin: 0; padding: 0.3rem 0 0 }
+.list-card :global([role=tabpanel]) { margin: 0; padding: 0.3rem 0 0 }
 .instructions { display: flex; flex-wrap: wrap; align-items: center; gap: 0.3rem 0.75rem; min-height: 2.7rem }
 .instructions :global(p) { flex: 1 1 11.5rem; margin: 0; line-height: 1.3 }
 .instructions > :global(.primary) { min-width: 7.2rem }
@@ -20,7 +20,7 @@ progress { flex: none; width: 5rem }
 .own > :global(.primary) { grid-area: edit; align-self: start; min-width: 0; margin-top: 0.35rem }
 
 /* The card is narrow on a phone, either way up, and beside the board on a tall tablet. */
-@media (max-width: 48rem), (width <= 60rem) and (height <= 30rem), (width <= 58rem) and (height >= 64rem) {
+@variant phone, sideways-phone, tall-tablet {
   .top { flex-wrap: wrap }
   .rooms { flex-basis: 100% }
   .rooms button { flex-direction: row; gap: 0.4rem; min-height: 1.9rem }
@@ -35,7 +35,7 @@ progress { flex: none; width: 5rem }
   .own > :global(.tools > button) { padding-inline: 0.3rem }
 }
 
-@media (34rem <= width <= 60rem) and (height <= 30rem) {
+@variant sideways-phone {
   .rooms button { flex-direction: column; gap: 0 }
   .instructions { gap: 0.3rem }
   .instructions > :global(button) { flex-grow: 1; padding-inline: 0.3rem }

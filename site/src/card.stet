@@ -10,7 +10,7 @@ import ./rules/challenges { Challenge }
 import ./rules/jobs { Job }
 
 pub view Card() {
-  <section class="jobs" aria-label="Mr. Plumley's list">
+  <section class="list-card" aria-label="Mr. Plumley's list">
     <div class="top" on.keydown={keyboard.keep_arrows(event)}>
       <Rooms/>
       if play.open_source is some(source) { <PuzzleTabs source={source}/> } else { <JobTabs/> }

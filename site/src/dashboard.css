@@ -15,7 +15,7 @@
   .keys { display: none }
 }
 
-@media (max-width: 48rem), (width <= 58rem) and (height >= 64rem) {
+@variant phone, tall-tablet {
   .dashboard { display: grid; grid-template-columns: minmax(0, 1fr); gap: 0.3rem }
   .slider { display: grid; grid-template-columns: 2.4rem 1fr 4.6rem; min-height: 2.2rem }
   .slider input { grid-area: 1 / 2 }
@@ -23,14 +23,13 @@
 }
 
 /* Under the sliders, the buttons share one line if it's long enough. */
-@media (24rem <= width <= 48rem), (48rem < width <= 58rem) and (height >= 64rem) {
+@variant wide-phone, tall-tablet {
   .buttons { grid-template-columns: repeat(4, auto) }
 }
 
 /* Beside the room, each slider has a whole line to itself, below its reading. */
-@media (34rem <= width <= 60rem) and (height <= 30rem) {
+@variant sideways-phone {
   .dashboard { display: grid; grid-template-columns: minmax(0, 1fr); gap: 0 }
-  .slider { display: flex }
   .keys { display: none }
-  .buttons { grid-template-columns: 1fr 1fr; margin-top: 0.1rem }
+  .buttons { margin-top: 0.1rem }
 }

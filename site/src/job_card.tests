@@ -104,7 +104,7 @@ test "the offer doesn't move the board as it comes" {
   tab = open_room()
   tab.resize(each(320, 390), 800)
   tab.click("The hug")
-  height = tab.bounding_box(css(".jobs")).height
+  height = tab.bounding_box(css(".list-card")).height
   tab.click("Flip the red cord")
-  expect tab.is_visible("Use Standard") and tab.bounding_box(css(".jobs")).height == height
+  expect tab.is_visible("Use Standard") and tab.bounding_box(css(".list-card")).height == height
 }

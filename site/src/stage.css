@@ -11,31 +11,33 @@ svg.held { cursor: grabbing }
 /* The bubble is too small to read on a phone, so there his words are a subtitle. Elsewhere they're for screen readers. */
 .speech { position: absolute; inset: auto 0 0; margin: 0; opacity: 0; pointer-events: none }
 
-/* A phone has no room for the handles, and uses the sliders. */
-@media (max-width: 48rem), (width <= 60rem) and (height <= 30rem) {
-  svg { width: calc(100% * 1200 / 1010) }
+@variant phone, sideways-phone {
   svg :global(.bubble) { display: none }
   .passage { font-size: 0.75rem }
   .speech { position: static; min-height: 1.7rem; opacity: 1; background: #8a5d3f; color: #fffdf6; font: italic 0.85rem/1.4rem var(--font-heading); text-align: center }
 }
 
+/* A phone has no room for the handles, and uses the sliders. */
+@variant phone {
+  svg { width: calc(100% * 1200 / 1010) }
+}
+
 /* A finger in the room doesn't scroll the page, so the room must never fill the screen. */
-@media (max-width: 58rem) {
+@variant narrow {
   .stage { justify-self: center; width: min(100%, 110dvh) }
 }
 
 /* The room stays in sight while the board is scrolled to. */
-@media (max-width: 48rem) and (max-aspect-ratio: 2/3) {
+@variant tall-phone {
   .stage { position: sticky; top: 4px; z-index: 1 }
 }
 
 /* On a tall tablet, 44rem is left for the title and the board's twenty joints. */
-@media (48rem < width <= 58rem) and (height >= 64rem) {
+@variant tall-tablet {
   .stage { width: min(100%, calc((100dvh - 44rem) * 1200 / 740)) }
 }
 
-/* A phone on its side is wide enough for the handles. */
-@media (34rem <= width <= 60rem) and (height <= 30rem) {
+/* The room stays in sight while the sliders and the card scroll past it. */
+@variant sideways-phone {
   .stage { position: sticky; top: 0.7rem; align-self: start; width: 100% }
-  svg { width: 100% }
 }

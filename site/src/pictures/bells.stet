@@ -5,7 +5,7 @@ import ../rules/world { World }
 import ./scratcher { pair }
 
 pub view Bells(scene: World, share: F64) {
-  <g class="bells">
+  <g>
     for index, bell in scene.bells key index {
       is_ringing = senses.is_ringing(scene, index)
       <g class="bell" class.ringing={is_ringing} transform="translate({pair(bell)})">

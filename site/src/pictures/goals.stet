@@ -15,10 +15,7 @@ pub view Goal(job: Job, share: F64) {
         pathLength="1"
         stroke-dasharray="{share.to_fixed(2)} 2"
       />
-      <path
-        class="arrow"
-        d="M{home.x - 68.0} {y - 10.0}l8-9 8 9M{home.x + 52.0} {y - 10.0}l8-9 8 9"
-      />
+      <path d="M{home.x - 68.0} {y - 10.0}l8-9 8 9M{home.x + 52.0} {y - 10.0}l8-9 8 9"/>
     } else if job == :tea {
       <Ring zone={room.within_sipping} share={share}/>
     } else if job == :itch {

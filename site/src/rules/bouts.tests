@@ -1,6 +1,6 @@
 // The harness for rough play, which plays bouts and measures the whole room after every step. Its
-// cases are in whips.tests if a fast arm hits something, in stops.tests if a joint is forced against
-// its stop, and otherwise in rough_play.tests.
+// cases are in whips.tests if a fast arm hits something, in stops.tests if a joint is forced
+// against its stop, and otherwise in rough_play.tests.
 import random
 import ./contacts { Body, Contact, Pair }
 import ./patterns { Pattern }
