@@ -1,7 +1,7 @@
 // Editing the person's own puzzle: choosing a piece, carrying it and putting it down.
 import widgets/toasts
 import ./keyboard
-import ./pictures/scratcher { pair }
+import ./pictures/svg { coordinates }
 import ./rules/arm { link_length }
 import ./rules/contacts { bell_radius, carriage_radius }
 import ./rules/creation { Edit }
@@ -209,7 +209,7 @@ pub view Rings() {
       tabindex="0"
       role="button"
       aria-label={describe(piece)}
-      transform="translate({pair(spot_of(piece).point())})"
+      transform="translate({coordinates(spot_of(piece).point())})"
       on.focus={if @hold is none { @last_chosen = piece }}
     >
       <circle r={if piece is :bell(_) { bell_radius + 4.0 } else { carriage_radius + 4.0 }}/>

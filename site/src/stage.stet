@@ -84,6 +84,8 @@ live mood = @remark.map(remarks.mood_of) else :calm
 
 live passing = play.scene.passing_pairs()
 
+// A pair doesn't say which of two things was put back, and has them in the kinds' order. The later
+// is named first, since soap in the lampshade reads best as the soap passing through the lamp.
 fn describe(pair: Pair) -> Text {
   (thing, other) = match pair {
     :arm_and(index) => (Kind.all[index].name, "arm")

@@ -2,13 +2,13 @@
 import ../rules/contacts { bell_radius }
 import ../rules/senses
 import ../rules/world { World }
-import ./scratcher { pair }
+import ./svg { coordinates }
 
 pub view Bells(scene: World, share: F64) {
   <g>
     for index, bell in scene.bells key index {
       is_ringing = senses.is_ringing(scene, index)
-      <g class="bell" class.ringing={is_ringing} transform="translate({pair(bell)})">
+      <g class="bell" class.ringing={is_ringing} transform="translate({coordinates(bell)})">
         <circle class="plate" r={bell_radius - 1.0}/>
         <circle
           class="progress"

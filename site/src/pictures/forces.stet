@@ -5,7 +5,7 @@ import ../rules/friction { Touch }
 import ../rules/senses
 import ../rules/things { Kind }
 import ../rules/world { World }
-import ./scratcher { polyline }
+import ./svg { polyline }
 
 pub view Forces(scene: World) {
   <g class="forces">

@@ -5,12 +5,10 @@ import ../rules/plane { Point, point }
 import ../rules/rig { Cord, Rig }
 import ../rules/room
 import ../rules/route { JointIndex, Route, joint_count }
+import ./svg { coordinates, polyline }
 
 pub const rail_y = 22.0
 const tong_cells = 4
-
-pub fn pair(at: Point) -> Text { "{at.x.to_fixed(1)},{at.y.to_fixed(1)}" }
-pub fn polyline(points: [Point]) -> Text { points.map(pair).join(" ") }
 
 // The direction of the left guide from a joint, halfway between its two links' own.
 fn leftward(scratcher: Arm, joint: JointIndex) -> Point {
@@ -53,7 +51,7 @@ view Rib(scratcher: Arm, joint: JointIndex) {
     width={@radius * 2.0}
     height="8"
     rx="3.5"
-    transform="translate({pair(scratcher.points[joint])}) rotate({@across.y.atan2(@across.x).to_degrees().to_fixed(1)})"
+    transform="translate({coordinates(scratcher.points[joint])}) rotate({@across.y.atan2(@across.x).to_degrees().to_fixed(1)})"
   />
 }
 
@@ -121,7 +119,7 @@ view Gantry(carriage: Point) {
     <polyline class="tongs outline" points={zigzag(carriage, F64(side))}/>
     <polyline class="tongs" points={zigzag(carriage, F64(side))}/>
   }
-  <g transform="translate({pair(point(carriage.x, rail_y))})">
+  <g transform="translate({coordinates(point(carriage.x, rail_y))})">
     <circle class="wheel" cx="-20" cy="-9" r="9"/>
     <circle class="wheel" cx="20" cy="-9" r="9"/>
     <rect class="rib" x="-32" y="-7" width="64" height="16" rx="6"/>
@@ -129,7 +127,7 @@ view Gantry(carriage: Point) {
 }
 
 view Carriage(at: Point, is_bolted: Bool) {
-  <g class="carriage" transform="translate({pair(at)})">
+  <g class="carriage" transform="translate({coordinates(at)})">
     <circle class="rib" r={carriage_radius}/>
     if is_bolted {
       <path class="padlock" d="M-9-2h18v13H-9zM-5-2v-5a5 5 0 0 1 10 0v5M0 3v3"/>
