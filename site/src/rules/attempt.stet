@@ -1,6 +1,6 @@
 // A puzzle's room, and how near it is to being solved. It has no jobs, and takes no steering.
 import ./challenges { Challenge }
-import ./jobs
+import ./pose
 import ./puzzle { Puzzle }
 import ./remarks { Talk }
 import ./rig { Pulls, Rig }
@@ -88,7 +88,7 @@ pub fn Attempt.step(edit self, rig: Rig, pulls: Pulls) {
   @scene.step(rig, Controls { pulls, carriage: @puzzle.layout.carriage.point() })
   prove is_all_ringing(@scene) == @has_arm_on_every_bell()
   if @share < 1.0 {
-    @share = (@share + jobs.pose_gain(is_all_ringing(@scene))).clamp(0.0, 1.0)
+    @share = (@share + pose.gain(is_all_ringing(@scene))).clamp(0.0, 1.0)
     if @share >= 1.0 { @talk.say(:rung_for) }
   }
 

@@ -48,7 +48,7 @@ test "bells that are rung in turn earn nothing" {
   expect rung.size == 2
 }
 
-test "the ticket's three bells are solved by red from 40 to 60 on a threading made for them" {
+test "Slalom's three bells are solved by red from 40 to 60 on a threading made for them" {
   var trying = attempt_at([spot(309, 140), spot(289, 235), spot(413, 304)])
   setup = notation.read("lllllrrrrrrrrllllllr-m-m") else panic("it's misspelled")
   hold(edit trying, setup, [each(400, 500, 600), 0, 0], 960)

@@ -1,5 +1,5 @@
 // The things that Mr. Plumley would like done, and how near each is to being finished.
-import ./joint { step_seconds }
+import ./pose
 import ./room
 import ./senses { height_of, is_aloft }
 import ./things { Kind }
@@ -20,7 +20,6 @@ pub const job_count = 6
 pub const lift_height = 130.0
 
 const scratch_length = 260.0
-const hold_seconds = 1.5
 
 pub table lifted_in(job: Job) -> Kind? {
   :lamp => :lamp
@@ -42,6 +41,7 @@ fn is_posed(job: Job, scene: World) -> Bool {
   }
 }
 
+// A thing that's thrown, or that rests on something else, isn't aloft, and so earns nothing.
 spec fn is_held_above_line(scene: World, kind: Kind) -> Bool {
   is_aloft(scene, kind) and room.home_of(kind).y - scene.thing(kind).center.y > lift_height
 }
@@ -58,23 +58,11 @@ pub spec fn is_being_done(job: Job, scene: World) -> Bool {
   }
 }
 
-// What one step adds to the progress of a pose.
-pub fn pose_gain(is_held: Bool) -> F64 {
-  if is_held { step_seconds / hold_seconds } else { -2.0 * step_seconds / hold_seconds }
-}
-
 // How far along a job is after one more step, from 0 to 1. Scratching adds up, but a pose that's
 // dropped soon loses what it had earned.
 pub fn advanced(job: Job, share: F64, scene: World) -> F64 {
   // A finished job stays finished.
   claim if share >= 1.0 { result == 1.0 }
-
-  // A thing that's thrown, or that rests on something else, earns nothing.
-  claim if lifted_in(job) is some(kind) and 0.0 <= share < 1.0 and not is_aloft(scene, kind) {
-    result <= share
-  }
-
-  claim if job == :tea and 0.0 <= share < 1.0 and not is_aloft(scene, :teacup) { result <= share }
 
   // A job gains only while it's being done. A pose then always gains, and takes 360 steps in all.
   claim if 0.0 <= share < 1.0 and not is_being_done(job, scene) { 0.0 <= result <= share }
@@ -86,7 +74,7 @@ pub fn advanced(job: Job, share: F64, scene: World) -> F64 {
   gain = if job == :itch {
     senses.scratching(scene, room.itch) / scratch_length
   } else {
-    pose_gain(is_posed(job, scene))
+    pose.gain(is_posed(job, scene))
   }
 
   (share + gain).clamp(0.0, 1.0)
