@@ -10,11 +10,11 @@ pub const gravity = 1200.0
 const air_drag = 0.004
 
 // A kind's `girth` says how far its mass is from its center, and so how hard it is to spin.
-pub table Kind | label: Str | mass: F64 | girth: F64 | friction: Friction {
-  teacup       | "Teacup"   | 1.0       | 26.0       | 0.8
-  lamp         | "Lamp"     | 3.0       | 42.0       | 0.7
-  soap         | "Soap"     | 0.8       | 20.0       | 0.05
-  hat          | "Hat"      | 0.6       | 28.0       | 0.9
+pub table Kind | mass: F64 | girth: F64 | friction: Friction {
+  teacup       | 1.0       | 26.0       | 0.8
+  lamp         | 3.0       | 42.0       | 0.7
+  soap         | 0.8       | 20.0       | 0.05
+  hat          | 0.6       | 28.0       | 0.9
 }
 
 pub fn Kind.weight(self) -> F64 { @mass * gravity }
