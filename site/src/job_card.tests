@@ -4,6 +4,22 @@ import ./rules/plane { point }
 
 with test_tabs
 
+// A person's drag may stop anywhere from the lampshade's edge to well clear of its stand.
+test "README.md's example lifts the lamp" {
+  set_time_limit(120s)
+
+  x = each(270.0, 300.0, 330.0)
+  tab = open_room()
+  tab.click("The lamp")
+  move_arm(tab, 370, 500, 500ms)
+  move_arm(tab, x, 500, 500ms)
+  tab.type("Pull the gold cord", "100")
+  wait(2s)
+  move_arm(tab, x, 10, 4s)
+  expect thing_at(tab, "lamp").y < 388.0 and tab.attribute(css("progress"), "value") == "100"
+  expect tab.is_visible("1 of 6 done")
+}
+
 test "following the first hint scratches the itch, and Next job moves on in a tidy room" {
   set_time_limit(120s)
 
